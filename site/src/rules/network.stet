@@ -1,0 +1,25 @@
+// The invented airline's network. It sells one fare for each route and each day of departure.
+
+// Every route leaves from Boston.
+pub table Route | code: Str | city: Str {
+  new_york      | "LGA"     | "New York"
+  washington    | "DCA"     | "Washington"
+  chicago       | "ORD"     | "Chicago"
+  orlando       | "MCO"     | "Orlando"
+  miami         | "MIA"     | "Miami"
+  denver        | "DEN"     | "Denver"
+  seattle       | "SEA"     | "Seattle"
+  reykjavik     | "KEF"     | "Reykjavík"
+  london        | "LHR"     | "London"
+  lisbon        | "LIS"     | "Lisbon"
+}
+
+pub const days_on_sale = 60
+pub const last_day = days_on_sale - 1
+pub const minutes_a_day = 24 * 60
+
+// The days that are left before departure, where 0 is a flight that leaves today.
+pub type DaysOut = Int where 0 <= it <= last_day
+
+// Every fare is reloaded once a day, so no quote is older than that.
+pub type QuoteAge = Int where 0 <= it < minutes_a_day
