@@ -1,0 +1,25 @@
+// The routes and the days before departure that the person has chosen to look at.
+import ./network { DaysOut, Route, last_day }
+
+// Both ends are included.
+pub data Days { first: DaysOut, last: DaysOut } where first <= last
+
+pub const all_days = Days { first: 0, last: last_day }
+
+pub fn Days.has(self, day: Int) -> Bool { @first <= day <= @last }
+pub fn Days.size(self) -> Int { @last - @first + 1 }
+
+// While no route is picked, all of them are in focus.
+pub data Focus { picked: List<Route> = [], days: Days = all_days }
+
+pub fn Focus.has_route(self, route: Route) -> Bool { @picked.is_empty() or @picked.has(route) }
+
+pub fn Focus.has(self, route: Route, day: Int) -> Bool { @days.has(day) and @has_route(route) }
+
+pub fn Focus.routes(self) -> List<Route> { Route.all.filter(route => @has_route(route)) }
+
+pub fn Focus.is_everything(self) -> Bool { @picked.is_empty() and @days == all_days }
+
+pub fn Focus.toggle(edit self, route: Route) {
+  if @picked.has(route) { @picked.retain(other => other != route) } else { @picked.push(route) }
+}

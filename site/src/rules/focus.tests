@@ -1,0 +1,17 @@
+test "every route is in focus until one is picked, and again once it's let go" {
+  var focus = Focus {}
+  expect focus.routes().size == 10
+  focus.toggle(:lisbon)
+  focus.toggle(:denver)
+  expect focus.routes() == [Route.denver, Route.lisbon]
+  focus.toggle(:lisbon)
+  focus.toggle(:denver)
+  expect focus.is_everything()
+}
+
+test "a range of days includes both of its ends" {
+  focus = Focus { picked: [:miami], days: Days { first: 7, last: 9 } }
+  expect [6, 7, 9, 10].map(day => focus.has(:miami, day)) == [false, true, true, false]
+  expect not focus.has(:london, 8)
+  expect focus.days.size() == 3
+}
