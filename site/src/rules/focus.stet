@@ -1,5 +1,6 @@
 // The routes and the days before departure that the person has chosen to look at.
 import ./network { DaysOut, Route, last_day }
+import ./search { Search }
 
 // Both ends are included.
 pub data Days { first: DaysOut, last: DaysOut } where first <= last
@@ -22,4 +23,12 @@ pub fn Focus.is_everything(self) -> Bool { @picked.is_empty() and @days == all_d
 
 pub fn Focus.toggle(edit self, route: Route) {
   if @picked.has(route) { @picked.retain(other => other != route) } else { @picked.push(route) }
+}
+
+pub fn Focus.select(self, searches: [Search]) -> List<Search> {
+  claim every search in result { @days.first <= search.days_out <= @days.last }
+  claim every search in result { @picked.is_empty() or @picked.has(search.route) }
+  claim result == searches.filter(search => @has(search.route, search.days_out))
+
+  searches.filter(search => @has(search.route, search.days_out))
 }

@@ -1,0 +1,29 @@
+// How figures are put into words.
+import ./focus { Days, Focus, all_days }
+
+pub fn percent(share: F64?) -> Text {
+  known = share else return "unknown"
+  "{(known * 100.0).to_fixed(1)}%"
+}
+
+// Rounds to the nearest dollar.
+pub fn dollars(cents: Int) -> Text { "${((cents + 50) / 100).with_commas()}" }
+
+pub fn day_span(days: Days) -> Text {
+  if days.first == days.last { return "{days.first.with_noun("day", "days")} out" }
+  "{days.first}–{days.last} days out"
+}
+
+pub fn focus_title(focus: Focus) -> Text {
+  days = if focus.days == all_days { "any day" } else { day_span(focus.days) }
+  "{route_list(focus)}, {days}"
+}
+
+fn route_list(focus: Focus) -> Text {
+  if focus.picked.is_empty() { return "All routes" }
+  match focus.routes() {
+    [only] => only.city
+    [first, second] => "{first.city} and {second.city}"
+    else => "{focus.picked.size} routes"
+  }
+}

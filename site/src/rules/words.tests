@@ -1,0 +1,14 @@
+test "shares and money" {
+  expect percent(0.12345) == "12.3%"
+  expect percent(none) == "unknown"
+  expect [dollars(149), dollars(150), dollars(123_456_700)] == ["$1", "$2", "$1,234,567"]
+}
+
+test "a focus is named by its routes and its days" {
+  expect focus_title(Focus {}) == "All routes, any day"
+  expect focus_title(Focus { picked: [:miami], days: Days { first: 1, last: 1 } })
+    == "Miami, 1 day out"
+  expect focus_title(Focus { picked: [:london, :miami], days: Days { first: 0, last: 6 } })
+    == "Miami and London, 0–6 days out"
+  expect focus_title(Focus { picked: [:london, :miami, :denver] }) == "3 routes, any day"
+}
