@@ -66,6 +66,62 @@ main {
 
 .masthead button:hover { background: #26355c }
 
+.focus-bar {
+  position: sticky;
+  top: 0;
+  z-index: 5;
+  display: flex;
+  align-items: center;
+  justify-content: space-between;
+  gap: 1rem;
+  padding: 0.45rem var(--gutter);
+  border-bottom: 1px solid var(--rule);
+  background: var(--panel);
+}
+
+.focus-bar p { margin: 0; font-weight: 650 }
+
+.explore {
+  display: grid;
+  grid-template-columns: minmax(0, 7fr) minmax(0, 4fr);
+  gap: 1.1rem;
+}
+
+.panel {
+  display: grid;
+  grid-template-columns: minmax(0, 1fr);
+  align-content: space-between;
+  gap: 0.6rem;
+  padding: 0.9rem 1.1rem;
+  border: 1px solid var(--rule);
+  border-radius: 12px;
+  background: var(--panel);
+}
+
+.panel h2 { font-size: 1.05rem }
+.panel hgroup p { margin: 0; color: var(--muted-foreground); font-size: 0.85rem }
+
+/* A map is a grid of fares, with a column of routes before it and a column of figures after. */
+.map {
+  --cell-gap: 1px;
+  display: grid;
+  grid-template-columns: auto minmax(0, 1fr) 3.1rem;
+  column-gap: 0.6rem;
+  font-size: 0.85rem;
+}
+
+.map-routes,
+.map-figures {
+  display: grid;
+  grid-template-rows: var(--heading-height);
+  grid-auto-rows: var(--row-height);
+  white-space: nowrap;
+}
+
+.map-routes b { font-family: ui-monospace, Menlo, Consolas, monospace }
+.map-figures { align-items: center; justify-items: end; font-variant-numeric: tabular-nums }
+.map-heading { align-self: end; padding-bottom: 0.2rem; white-space: normal }
+
 .swatch {
   display: inline-block;
   width: 0.7rem;
@@ -88,6 +144,15 @@ dd { margin: 0 }
 }
 
 .detail { color: var(--muted-foreground); font-size: 0.85rem }
+
+@media (max-width: 62rem) {
+  .explore { grid-template-columns: minmax(0, 1fr) }
+}
+
+@media (max-width: 44rem) {
+  .panel { padding-inline: 0.7rem }
+  .map { --cell-gap: 0px; grid-template-columns: 2.8rem minmax(0, 1fr) 2.6rem; column-gap: 0.4rem }
+}
 
 @media (prefers-reduced-motion: reduce) {
   * { transition: none !important }

@@ -1,14 +1,23 @@
 // A dashboard that finds where an airline's displayed fares go stale before checkout.
 import icons { Icon }
+import widgets/tooltips
 import ./dashboard
+import ./rules/focus { Focus }
+import ./rules/words { focus_title }
+import ./views/stale_map { StaleMap }
 import ./views/summary { Summary }
 
 view Page() {
   <div class="page">
     <Masthead/>
+    <FocusBar/>
     <main>
       <Summary total={dashboard.total}/>
+      <div class="explore">
+        <StaleMap/>
+      </div>
     </main>
+    <tooltips.Tooltips delay={120ms}/>
   </div>
 }
 
@@ -22,4 +31,18 @@ view Masthead() {
       <Icon name={icons.dices}/>"Invent new searches"
     </button>
   </header>
+}
+
+// This stays in view, since every figure below it is about the searches that it names.
+view FocusBar() {
+  <div class="focus-bar">
+    <p role="status">{focus_title(dashboard.focus)}</p>
+    <button
+      class="small"
+      disabled={dashboard.focus.is_everything()}
+      on.click={dashboard.show(Focus {})}
+    >
+      "Show everything"
+    </button>
+  </div>
 }

@@ -1,0 +1,55 @@
+.fare-grid,
+.day-axis {
+  display: grid;
+  grid-template-columns: repeat(60, minmax(0, 1fr));
+}
+
+.fare-grid { grid-auto-rows: var(--row-height) }
+
+.shade {
+  background: repeating-linear-gradient(135deg, var(--unknown) 0 1px, transparent 1px 4px);
+  transition: opacity 0.15s;
+}
+
+.fare-grid .shade {
+  margin-block: 1px;
+  margin-inline-end: var(--cell-gap);
+  border-radius: 2px;
+}
+
+.fare-grid .shade:hover { outline: 2px solid var(--foreground); z-index: 1 }
+.faded { opacity: 0.22 }
+
+.shade[data-shade="0"] { background: var(--blank) }
+.shade[data-shade="1"] { background: var(--shade-1) }
+.shade[data-shade="2"] { background: var(--shade-2) }
+.shade[data-shade="3"] { background: var(--shade-3) }
+.shade[data-shade="4"] { background: var(--shade-4) }
+.shade[data-shade="5"] { background: var(--shade-5) }
+
+.day-axis {
+  padding-top: 0.15rem;
+  color: var(--muted-foreground);
+  font-size: 0.75rem;
+}
+
+.day-axis span { justify-self: center }
+
+.shade-key {
+  display: flex;
+  flex-wrap: wrap;
+  gap: 0.1rem 0.75rem;
+  margin: 0;
+  color: var(--muted-foreground);
+  font-size: 0.78rem;
+}
+
+.shade-key .shade {
+  display: inline-block;
+  width: 0.75rem;
+  height: 0.75rem;
+  margin-inline-end: 0.3rem;
+  border: 1px solid var(--rule);
+  border-radius: 2px;
+  vertical-align: -0.1rem;
+}

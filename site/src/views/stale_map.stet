@@ -1,0 +1,86 @@
+// The map of where fares go stale, which is also where the person picks what to look at.
+import ../dashboard
+import ../rules/network { FareId, Route, day_of, days_on_sale, fare_count, route_of }
+import ../rules/survey { Survey, pool_around }
+import ../rules/words { day_span, percent }
+import ./fare_grid { Cell, DayAxis, FareGrid, ShadeKey, shade_of }
+
+const percent_steps = [3, 6, 12, 20, 30]
+const step_labels: List<Text> = ["under 3%"] + percent_steps.map(step => "{step}%+")
+
+pub view StaleMap() {
+  live cells = List.filled_by(fare_count, fare => cell_for(dashboard.survey, fare))
+
+  <section class="panel stale-map">
+    <hgroup>
+      <h2>"Where fares go stale"</h2>
+      <p>"Click routes to compare them."</p>
+    </hgroup>
+    <div class="map">
+      <div class="map-routes" role="group" aria-label="Routes">
+        <small class="map-heading">"Rises by day"</small>
+        for route in Route.all { <RouteButton route={route}/> }
+      </div>
+      <div>
+        <RisesByDay/>
+        <FareGrid
+          cells={@cells}
+          focus={dashboard.focus}
+          label="The share of checkouts that met a rise, by route and day"
+        />
+        <DayAxis/>
+      </div>
+      <div class="map-figures">
+        <small class="map-heading">"Rose"</small>
+        for route in Route.all {
+          <span class="route-share" class.muted={not dashboard.focus.has_route(route)}>
+            {percent(dashboard.survey.over(route, dashboard.focus.days).rise_share())}
+          </span>
+        }
+      </div>
+    </div>
+    <ShadeKey title="Checkouts that met a rise" labels={step_labels}/>
+  </section>
+}
+
+view RouteButton(route: Route) {
+  <button
+    class="plain route"
+    aria-label={route.city}
+    aria-pressed={dashboard.focus.picked.has(route)}
+    on.click={dashboard.toggle_route(route)}
+  >
+    <b>{route.code}</b>
+    <span class="wide-only">{route.city}</span>
+  </button>
+}
+
+view RisesByDay() {
+  live counts =
+    List.filled_by(days_on_sale, day => dashboard.survey.on_day(dashboard.focus, day).rises)
+  live tallest = max(@counts.max() else 0, 1)
+
+  <div class="rises-by-day" role="img" aria-label="The number of rises, by days before departure">
+    for day, count in @counts key day {
+      <div
+        class.faded={not dashboard.focus.days.has(day)}
+        data-tip="{day.with_noun("day", "days")} out: {count.with_noun("rise", "rises")}"
+      >
+        <i style.height="{100 * count / @tallest}%"></i>
+      </div>
+    }
+  </div>
+}
+
+fn cell_for(counted: Survey, fare: FareId) -> Cell {
+  pool = counted.pooled(fare)
+  place = "{route_of(fare).city}, {day_span(pool_around(day_of(fare)))}"
+  if pool.checkouts() == 0 {
+    return Cell { shade: none, tip: "{place}: no checkouts, so unknown" }
+  }
+
+  Cell {
+    shade: shade_of(100 * pool.rises / pool.checkouts(), percent_steps),
+    tip: "{place}: {pool.rises} of {pool.checkouts().with_noun("checkout", "checkouts")} met a rise",
+  }
+}
