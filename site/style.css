@@ -16,6 +16,7 @@
   --plan: light-dark(#3f4fc4, #98a4ff);
 }
 
+html,
 body { background: var(--paper) }
 
 /* Each outcome has one color wherever it's drawn. What's unknown is hatched. */

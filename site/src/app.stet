@@ -8,7 +8,7 @@ import ./views/stale_map { StaleMap }
 import ./views/summary { Summary }
 
 view Page() {
-  <div class="page">
+  <div class="page" on.keydown.escape={dashboard.cancel_drag()}>
     <Masthead/>
     <FocusBar/>
     <main>

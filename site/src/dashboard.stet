@@ -1,12 +1,16 @@
 // The page's state: which searches were invented, and which of them are in focus.
-import ./rules/focus { Focus }
+import ./rules/brush { Drag }
+import ./rules/focus { Days, Focus }
 import ./rules/invent { invent }
-import ./rules/network { Route }
+import ./rules/network { DaysOut, Route }
 import ./rules/survey { Survey }
 import ./rules/tally { tally }
 
 pub var seed = 1
 pub var focus = Focus {}
+
+// The pointer that is brushing the days, if one is, and what it has hold of.
+var brushing: (Int, Drag)? = none
 
 pub live searches = invent(@seed)
 pub live survey = Survey(@searches)
@@ -16,3 +20,27 @@ pub live total = tally(@focused)
 pub fn invent_again() { @seed += 1 }
 pub fn toggle_route(route: Route) { @focus.toggle(route) }
 pub fn show(next: Focus) { @focus = next }
+pub fn show_days(days: Days) { @focus.days = days }
+
+// A second finger takes over from the first.
+pub fn start_drag(pointer: Int, day: DaysOut) {
+  cancel_drag()
+  @brushing = (pointer, Drag(@focus.days, day))
+}
+
+pub fn drag_to(pointer: Int, day: DaysOut) {
+  (holder, drag) = @brushing else return
+  days = drag.days_at(day)
+  if pointer == holder and days != @focus.days { show_days(days) }
+}
+
+pub fn finish_drag(pointer: Int, day: DaysOut) {
+  drag_to(pointer, day)
+  if @brushing is some((holder, _)) and pointer == holder { @brushing = none }
+}
+
+pub fn cancel_drag() {
+  (_, drag) = @brushing else return
+  show_days(drag.before)
+  @brushing = none
+}

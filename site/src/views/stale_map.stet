@@ -3,6 +3,7 @@ import ../dashboard
 import ../rules/network { FareId, Route, day_of, days_on_sale, fare_count, route_of }
 import ../rules/survey { Survey, pool_around }
 import ../rules/words { day_span, percent }
+import ./day_brush { DayBrush, DaySlider }
 import ./fare_grid { Cell, DayAxis, FareGrid, ShadeKey, shade_of }
 
 const percent_steps = [3, 6, 12, 20, 30]
@@ -14,21 +15,25 @@ pub view StaleMap() {
   <section class="panel stale-map">
     <hgroup>
       <h2>"Where fares go stale"</h2>
-      <p>"Click routes to compare them."</p>
+      <p>"Drag across the days before departure, or click routes, and the whole page follows."</p>
     </hgroup>
     <div class="map">
       <div class="map-routes" role="group" aria-label="Routes">
         <small class="map-heading">"Rises by day"</small>
         for route in Route.all { <RouteButton route={route}/> }
+        <small>"Days out"</small>
       </div>
       <div>
-        <RisesByDay/>
-        <FareGrid
-          cells={@cells}
-          focus={dashboard.focus}
-          label="The share of checkouts that met a rise, by route and day"
-        />
+        <DayBrush>
+          <RisesByDay/>
+          <FareGrid
+            cells={@cells}
+            focus={dashboard.focus}
+            label="The share of checkouts that met a rise, by route and day"
+          />
+        </DayBrush>
         <DayAxis/>
+        <DaySlider/>
       </div>
       <div class="map-figures">
         <small class="map-heading">"Rose"</small>
