@@ -88,6 +88,12 @@ main {
   gap: 1.1rem;
 }
 
+.curves {
+  display: grid;
+  grid-template-columns: repeat(auto-fit, minmax(min(20rem, 100%), 1fr));
+  gap: 1.1rem;
+}
+
 .panel {
   display: grid;
   grid-template-columns: minmax(0, 1fr);

@@ -4,6 +4,7 @@ import widgets/tooltips
 import ./dashboard
 import ./rules/focus { Focus }
 import ./rules/words { focus_title }
+import ./views/curve_panels { AgePanel, ReactionPanel }
 import ./views/stale_map { StaleMap }
 import ./views/summary { Summary }
 
@@ -15,6 +16,10 @@ view Page() {
       <Summary total={dashboard.total}/>
       <div class="explore">
         <StaleMap/>
+        <div class="curves">
+          <AgePanel/>
+          <ReactionPanel/>
+        </div>
       </div>
     </main>
     <tooltips.Tooltips delay={120ms}/>

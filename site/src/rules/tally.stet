@@ -97,3 +97,4 @@ pub fn Tally.share(self, count: Int) -> F64? {
 }
 
 pub fn Tally.rise_share(self) -> F64? { @share(@rises) }
+pub fn Tally.booked_share(self) -> F64? { @share(@booked) }

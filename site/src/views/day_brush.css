@@ -24,8 +24,8 @@
   background: var(--foreground);
 }
 
-.window::before { left: -3px }
-.window::after { right: -3px }
+.window::before { left: -1px }
+.window::after { right: -1px }
 
 /* The thumbs point with their inner edges, which this lines up with the first and last days. */
 .day-slider { margin-inline: calc(100% / 120 - 16px) }

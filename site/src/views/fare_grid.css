@@ -18,7 +18,7 @@
 }
 
 .fare-grid .shade:hover { outline: 2px solid var(--foreground); z-index: 1 }
-.faded { opacity: 0.22 }
+.faded { opacity: 0.3 }
 
 .shade[data-shade="0"] { background: var(--blank) }
 .shade[data-shade="1"] { background: var(--shade-1) }

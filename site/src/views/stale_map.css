@@ -38,7 +38,7 @@
 }
 
 .rises-by-day div { display: flex; align-items: end }
-.rises-by-day .faded { opacity: 0.22 }
+.rises-by-day .faded { opacity: 0.3 }
 
 .rises-by-day i {
   flex: 1;

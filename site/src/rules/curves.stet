@@ -1,0 +1,63 @@
+// The tallies behind the two curves: one by the age of the quote, and one by how the fare moved.
+import ./search { Search }
+import ./tally { Tally, combine, tally_groups }
+
+pub const hours_a_band = 3
+pub const age_bands = 24 / hours_a_band
+
+pub fn by_age(searches: [Search]) -> List<Tally> {
+  tally_groups(searches, age_bands, search => search.quote_age / (60 * hours_a_band))
+}
+
+pub table Move | tick: Str | phrase: Str {
+  large_drop   | "−26+"    | "dropped by over $25"
+  small_drop   | "−1–25"   | "dropped by up to $25"
+  no_move      | "Held"    | "held"
+  slight_rise  | "+1–15"   | "rose by up to $15"
+  small_rise   | "+16–30"  | "rose by over $15, up to $30"
+  medium_rise  | "+31–60"  | "rose by over $30, up to $60"
+  large_rise   | "+61–100" | "rose by over $60, up to $100"
+  huge_rise    | "+101+"   | "rose by over $100"
+}
+
+fn move_for(cents: Int) -> Move {
+  claim (result == :no_move) == (cents == 0)
+  claim (Int(result) > Int(Move.no_move)) == (cents > 0)
+
+  if cents < -2500 { return :large_drop }
+  match cents {
+    -2500..=-1 => :small_drop
+    0 => :no_move
+    1..=1500 => :slight_rise
+    1501..=3000 => :small_rise
+    3001..=6000 => :medium_rise
+    6001..=10_000 => :large_rise
+    else => :huge_rise
+  }
+}
+
+// A quote that never reached checkout has no move, so it's in none of these.
+pub fn by_move(searches: [Search]) -> List<Tally> {
+  tally_groups(searches, Move.all.size, search => Int(move_for(try search.fare_change())))
+}
+
+// A share that was observed, and the range that the true share is likely to be in.
+pub data Estimate { share: F64, low: F64, high: F64 }
+
+// This is Wilson's 95% interval, which stays honest for a handful of checkouts.
+pub fn estimate(count: Int, out_of: Int) -> Estimate? {
+  claim (result is none) == (out_of == 0)
+
+  if out_of == 0 { return none }
+  (hits, trials, z) = (F64(count), F64(out_of), 1.96)
+  middle = (hits + z * z / 2.0) / (trials + z * z)
+  reach = z * (hits * (trials - hits) / trials + z * z / 4.0).sqrt() / (trials + z * z)
+  Estimate { share: hits / trials, low: max(middle - reach, 0.0), high: min(middle + reach, 1.0) }
+}
+
+// The tallies of the checkouts where the fare held, and of those where it rose.
+pub data Reaction { held: Tally, rose: Tally }
+
+pub fn reaction(moves: [Tally]) -> Reaction {
+  Reaction { held: moves[Int(Move.no_move)], rose: combine(moves[Int(Move.slight_rise)..]) }
+}

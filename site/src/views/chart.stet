@@ -1,0 +1,58 @@
+// The parts that the line charts share. Within a chart, both x and y run from 0 to 1.
+
+const width = 440.0
+const height = 172.0
+const left = 40.0
+const right = width - 14.0
+const top = 8.0
+const bottom = height - 36.0
+
+pub data Spot { x: F64, y: F64 }
+pub data Tick { at: F64, label: Text }
+
+pub fn pixel_x(x: F64) -> F64 { (left + x * (right - left)).round_to(1) }
+pub fn pixel_y(y: F64) -> F64 { (bottom - y * (bottom - top)).round_to(1) }
+
+pub fn path_through(spots: [Spot]) -> Text {
+  if spots.is_empty() { return "" }
+  "M" + spots.map(spot => "{pixel_x(spot.x)} {pixel_y(spot.y)}").join("L")
+}
+
+// An axis from zero that's marked in round steps.
+pub data Scale { step: Int, steps: Int }
+
+// The scale that reaches `largest` in the finest steps, using at most five of them.
+pub fn scale_for(largest: F64) -> Scale {
+  var power = 1
+  loop {
+    for step in [power, 2 * power, 5 * power] {
+      steps = (largest / F64(step)).ceil().to_int_clamped(1, 6)
+      if steps <= 5 { return Scale { step, steps } }
+    }
+
+    power *= 10
+  }
+}
+
+pub fn Scale.place(self, value: F64) -> F64 { value / F64(@step * @steps) }
+
+pub fn Scale.ticks(self, unit: Str = "") -> List<Tick> {
+  List.filled_by(@steps + 1, i => Tick {
+    at: F64(i) / F64(@steps),
+    label: "{(i * @step).with_commas()}{unit}",
+  })
+}
+
+pub view Chart(label: Str, x_title: Str, x_ticks: [Tick], y_ticks: [Tick], children: view()) {
+  <svg class="chart" viewBox="0 0 {width} {height}" role="img" aria-label={label}>
+    for i, tick in y_ticks key i {
+      <line x1={left} x2={right} y1={pixel_y(tick.at)} y2={pixel_y(tick.at)}/>
+      <text class="y-tick" x={left - 7.0} y={pixel_y(tick.at) + 4.0}>{tick.label}</text>
+    }
+    for i, tick in x_ticks key i {
+      <text class="x-tick" x={pixel_x(tick.at)} y={bottom + 16.0}>{tick.label}</text>
+    }
+    <text x={pixel_x(0.5)} y={height - 3.0}>{x_title}</text>
+    children()
+  </svg>
+}

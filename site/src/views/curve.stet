@@ -1,0 +1,59 @@
+// A line through observed shares, over a band that shows how sure they are.
+import ../rules/curves { Estimate }
+import ./chart { Scale, Spot, path_through, pixel_x, pixel_y }
+
+// `estimate` is none where there were no checkouts. The line has a gap there, and doesn't fall
+// to 0.
+pub data Point { estimate: Estimate?, tone: Literal, tip: Text }
+
+data Placed { x: F64, y: F64, low: F64, high: F64 }
+
+pub view Curve(points: [Point], scale: Scale, tone: Literal) {
+  live placed = place(points, scale)
+
+  <g class="curve {tone}">
+    <path class="band" d={runs(@placed).map(run => band_around(run)).join("")}/>
+    <path class="line" d={line_through(@placed)}/>
+    for i, point in points key i {
+      spot = @placed[i] else continue
+      <circle
+        class={point.tone}
+        cx={pixel_x(spot.x)}
+        cy={pixel_y(spot.y)}
+        r="3.5"
+        data-tip={point.tip}
+      />
+    }
+  </g>
+}
+
+// The same line for all the searches, to compare with those in focus.
+pub view Ghost(points: [Point], scale: Scale) {
+  <path class="ghost-line" d={line_through(place(points, scale))}/>
+}
+
+// Each point is in the middle of an equal slice of the chart. The scale is in percent.
+fn place(points: [Point], scale: Scale) -> List<Placed?> {
+  List.filled_by(points.size, i => {
+    known = try points[i].estimate
+    Placed {
+      x: (F64(i) + 0.5) / F64(points.size),
+      y: scale.place(100.0 * known.share),
+      low: scale.place(100.0 * known.low),
+      high: scale.place(100.0 * known.high),
+    }
+  })
+}
+
+fn runs(placed: [Placed?]) -> List<List<Placed>> {
+  placed.split_where(it => it is none).map(run => run.filter_map(it => it))
+}
+
+fn line_through(placed: [Placed?]) -> Text {
+  runs(placed).map(run => path_through(run.map(it => Spot { x: it.x, y: it.y }))).join("")
+}
+
+fn band_around(run: [Placed]) -> Text {
+  upper = run.map(it => Spot { x: it.x, y: it.high })
+  path_through(upper + run.reversed().map(it => Spot { x: it.x, y: it.low }))
+}

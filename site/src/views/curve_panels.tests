@@ -1,0 +1,86 @@
+import test_tabs { BrowserTab, css, open_tab }
+import ../plain
+import ../rules/invent { invent }
+import ../rules/search { Search }
+
+with test_tabs
+
+// Reads a point's height against the chart's axis, as a person would. The plot is 128 units high.
+fn percent_at(tab: BrowserTab, panel: Str, point: Str) -> F64 {
+  top = tab.texts(css("{panel} .y-tick")).last()?.replace("%", "").to_float() else panic("no axis")
+  y = tab.attribute(css("{panel} {point}"), "cy")?.to_float() else panic("no point")
+  (136.0 - y) / 128.0 * top
+}
+
+fn open_on_chicago() -> (BrowserTab, List<Search>) {
+  tab = open_tab("/")
+  tab.click("Chicago")
+  tab.type("Most days out", "20")
+  (tab, plain.within(invent(1), [:chicago], 0, 20))
+}
+
+test "the age curves plot the rises and the drops of the searches in focus" {
+  (tab, searches) = open_on_chicago()
+  var shares = List<Text>()
+  for band in 0..8 {
+    moves = plain.changes(searches.filter(it => band * 180 <= it.quote_age < (band + 1) * 180))
+    for (tone, count) in [
+      ("rose", moves.count(it => it > 0)),
+      ("dropped", moves.count(it => it < 0)),
+    ] {
+      point = ".curve.{tone} circle:nth-of-type({band + 1})"
+      share = plain.percent_of(count, moves.size)
+      expect percent_at(tab, ".age-panel", point)
+        .is_near(100.0 * F64(count) / F64(moves.size), 0.05)
+      expect tab.attribute(css(".age-panel {point}"), "data-tip")
+        == "{band * 3}–{band * 3 + 3} hours old: {count} of {moves.size} {tone} ({share})"
+      if tone == "rose" { shares.push(share) }
+    }
+  }
+
+  expect tab.texts(css(".age-panel .finding")) == [
+    "Share of checkouts that met a rise: {shares[0]} in a quote's first 3 hours, and {shares[7]} in its last 3.",
+  ]
+}
+
+// How many booked, and how many checked out, where the fare moved by this many dollars.
+fn bookings(searches: [Search], least: Int, most: Int) -> (Int, Int) {
+  group =
+    searches.filter(it => plain.changes([it]).any(cents => least * 100 <= cents <= most * 100))
+  (group.count(it => it.checkout?.is_booked == true), group.size)
+}
+
+test "the reaction curve plots who booked, by how the fare moved" {
+  (tab, searches) = open_on_chicago()
+  groups = [(-999, -26), (-25, -1), (0, 0), (1, 15), (16, 30), (31, 60), (61, 100), (101, 999)]
+  for i, (least, most) in groups {
+    (booked, size) = bookings(searches, least, most)
+    plotted = percent_at(tab, ".reaction-panel", "circle:nth-of-type({i + 1})")
+    expect plotted.is_near(100.0 * F64(booked) / F64(size), 0.05)
+  }
+
+  (held, rose) = (bookings(searches, 0, 0), bookings(searches, 1, 999))
+  expect tab.texts(css(".reaction-panel .finding")) == [
+    "Share who booked: {plain.percent_of(held.0, held.1)} when the fare held, and {plain.percent_of(rose.0, rose.1)} when it rose.",
+  ]
+}
+
+test "the curves for all the searches stay behind those in focus" {
+  tab = open_tab("/")
+  expect tab.count(css(".ghost-line")) == 0
+  overall = tab.attribute(css(".reaction-panel .line"), "d")
+  tab.click("Orlando")
+  expect tab.count(css(".ghost-line")) == 2
+  expect tab.attribute(css(".reaction-panel .ghost-line"), "d") == overall
+  expect tab.attribute(css(".reaction-panel .line"), "d") != overall
+}
+
+test "where no checkout met a rise, the reaction to one is unknown" {
+  tab = open_tab("/")
+  tab.click("Seattle")
+  tab.type("Fewest days out", "58")
+  tab.type("Most days out", "58")
+  expect plain.rises(plain.within(invent(1), [:seattle], 58, 58)) == 0
+  expect tab.has_text(css(".reaction-panel .finding"), "unknown when it rose")
+  expect tab.count(css(".reaction-panel circle.rose")) == 0
+}
