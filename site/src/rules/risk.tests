@@ -1,0 +1,39 @@
+import ./network { fare_id }
+import ./samples { left, moved }
+
+test "a fare that rises once a day is stale for 1/e of its shoppers" {
+  risk = Risk(36_788, 100_000, 1)
+  expect risk.pace.is_near(1.0, 0.001)
+
+  // Refreshed twice a day, the share is 1 - (1 - e^-0.5) / 0.5, which is 0.21306.
+  expect risk.surprises_with(1).is_near(21_306.0 / 28.0, 0.1)
+}
+
+test "for a fare that seldom rises, halving the interval halves the surprises" {
+  risk = Risk(84, 1_000_000, 3)
+  expect risk.surprises_with(0).is_near(1.0, 0.0001)
+  expect risk.surprises_with(1).is_near(0.5, 0.0001)
+  expect risk.surprises_with(3).is_near(0.25, 0.0001)
+}
+
+test "neither drops nor unknown quotes change a fare's risk" {
+  rises = [moved(30), moved(30)]
+  usual = risks(Survey(rises + [moved(0), moved(0)]))
+  expect usual[fare_id(:london, 10)].surprises.is_near(2.0 / 3.0 / 28.0, 0.000001)
+  expect risks(Survey(rises + [moved(-30), moved(-90)])) == usual
+  expect risks(Survey(rises + [moved(0), moved(0), left(), left()])) == usual
+}
+
+test "no check is useful where no rise was seen" {
+  expect useful_checks(risks(Survey([left(), moved(0), moved(-20)]))).is_empty()
+}
+
+test "each check avoids less than the last, and together no more than there was" (
+  rises: u16,
+  others: u16,
+) {
+  risk = Risk(rises, Int(rises) + others, 3)
+  worths = useful_checks([risk]).map(check => check.worth)
+  expect worths.reversed().is_sorted()
+  expect in_surprises(worths.sum()) <= risk.surprises
+}
