@@ -26,9 +26,9 @@ pub fn Focus.toggle(edit self, route: Route) {
 }
 
 pub fn Focus.select(self, searches: [Search]) -> List<Search> {
-  claim every search in result { @days.first <= search.days_out <= @days.last }
-  claim every search in result { @picked.is_empty() or @picked.has(search.route) }
-  claim result == searches.filter(search => @has(search.route, search.days_out))
+  claim result == searches.filter(it => {
+    @days.first <= it.days_out <= @days.last and (@picked.is_empty() or @picked.has(it.route))
+  })
 
   searches.filter(search => @has(search.route, search.days_out))
 }

@@ -12,15 +12,18 @@ pub data Tally {
   cents_down: Int = 0,
 }
 
-// What a tally of these searches has to say, with each field worked out by itself.
-pub spec fn Tally.describes(self, searches: [Search]) -> Bool {
-  @rises == searches.count(search => search.outcome() == :rose)
-    and @drops == searches.count(search => search.outcome() == :dropped)
-    and @held == searches.count(search => search.outcome() == :held)
-    and @unknown == searches.count(search => search.checkout is none)
-    and @booked == searches.count(search => search.is_booked())
-    and @cents_up == searches.sum(search => max(search.fare_change() else 0, 0))
-    and @cents_down == searches.sum(search => max(-(search.fare_change() else 0), 0))
+// What a tally of the searches that `counts` accepts has to say, with each field worked out by
+// itself.
+pub spec fn Tally.describes(self, searches: [Search], counts: pure fn(Search) -> Bool) -> Bool {
+  @rises == searches.count(it => counts(it) and it.outcome() == :rose)
+    and @drops == searches.count(it => counts(it) and it.outcome() == :dropped)
+    and @held == searches.count(it => counts(it) and it.outcome() == :held)
+    and @unknown == searches.count(it => counts(it) and it.checkout is none)
+    and @booked == searches.count(it => counts(it) and it.is_booked())
+    and @cents_up
+      == searches.sum(it => if counts(it) { max(it.fare_change() else 0, 0) } else { 0 })
+    and @cents_down
+      == searches.sum(it => if counts(it) { max(-(it.fare_change() else 0), 0) } else { 0 })
 }
 
 pub fn Tally.add(edit self, search: Search) {
@@ -43,7 +46,7 @@ pub fn Tally.add(edit self, search: Search) {
 }
 
 pub fn tally(searches: [Search]) -> Tally {
-  claim result.describes(searches)
+  claim result.describes(searches, _ => true)
   claim result.checkouts() == searches.count(search => search.checkout is not none)
   claim result.searches() == searches.size
 
@@ -61,11 +64,15 @@ pub fn tally_groups(
 ) -> List<Tally> {
   claim result.size == count
   claim every group in 0..count {
-    result[group].describes(searches.filter(search => group_of(search) == group))
+    result[group].describes(searches, it => group_of(it) == group)
   }
 
   var groups = List.filled(count, Tally {})
-  for search in searches {
+  for at, search in searches {
+    invariant every group in 0..count {
+      groups[group].describes(searches[..at], it => group_of(it) == group)
+    }
+
     if group_of(search) is some(group) and 0 <= group < count { groups[group].add(search) }
   }
 

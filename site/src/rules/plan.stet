@@ -1,0 +1,98 @@
+// Dividing a daily budget of price checks. One check prices one fare again.
+import ./focus { Focus }
+import ./network { day_of, fare_count, minutes_a_day, route_of }
+import ./risk { Check, most_checks }
+
+// The checks that could be made, with the most useful first.
+pub type Ranking { pub readonly checks: List<Check> }
+  claim every later in 0..@checks.size {
+    every earlier in 0..later { @checks[earlier].worth >= @checks[later].worth }
+  }
+
+pub fn Ranking.new(checks: [Check]) -> Ranking {
+  claim is_permutation(result.checks, checks)
+
+  Ranking { checks: checks.sorted_by(check => -check.worth) }
+}
+
+pub fn Ranking.within(self, focus: Focus) -> Ranking {
+  claim result.checks
+    == @checks.filter(check => focus.has(route_of(check.fare), day_of(check.fare)))
+
+  Ranking { checks: @checks.filter(check => focus.has(route_of(check.fare), day_of(check.fare))) }
+}
+
+// The checks that a budget buys.
+pub fn Ranking.best(self, budget: Size) -> [Check] {
+  claim result.size == min(budget, @checks.size) and result == @checks[..result.size]
+
+  // No check is passed over for one that would avoid fewer surprises.
+  claim every bought in result {
+    every passed_over in @checks[result.size..] { bought.worth >= passed_over.worth }
+  }
+
+  @checks.first_items(budget)
+}
+
+pub fn Ranking.avoided_with(self, budget: Size) -> Int { @best(budget).sum(check => check.worth) }
+
+// What the budget would avoid if this many fares all got an equal part of it. Where it doesn't
+// divide exactly, this is the average over which fares get the odd checks.
+pub fn Ranking.avoided_evenly(self, budget: Size, fares: Int) -> Int {
+  require fares > 0
+
+  (each_gets, odd_checks) = (budget / fares, budget % fares)
+  whole_rounds = @checks.sum(check => if check.nth <= each_gets { check.worth } else { 0 })
+  next_round = @checks.sum(check => if check.nth == each_gets + 1 { check.worth } else { 0 })
+  whole_rounds + next_round * odd_checks / fares
+}
+
+// `checks` has each fare's checks a day, and `avoided` has what they avoid.
+pub type Plan {
+  pub readonly budget: Size,
+  pub readonly checks: List<Size>,
+  pub readonly avoided: List<Int>,
+}
+  claim @checks.size == fare_count and @avoided.size == fare_count
+  claim @checks.sum() <= @budget
+
+pub fn Plan.new(ranking: Ranking, budget: Size) -> Plan {
+  claim result.budget == budget
+
+  // The whole budget is spent, unless the useful checks run out first.
+  claim result.checks.sum() == min(budget, ranking.checks.size)
+  claim every fare in 0..fare_count {
+    result.checks[fare] == ranking.best(budget).count(check => check.fare == fare)
+  }
+
+  claim result.avoided.sum() == ranking.avoided_with(budget)
+
+  var checks = List<Size>.filled(fare_count, 0), avoided = List.filled(fare_count, 0)
+  for check in ranking.best(budget) {
+    checks[check.fare] += 1
+    avoided[check.fare] += check.worth
+  }
+
+  Plan { budget, checks, avoided }
+}
+
+// The minutes between refreshes for each fare.
+pub fn Plan.intervals(self) -> List<Int> {
+  // Someone who follows these intervals all day stays within the budget.
+  claim result.sum(minutes => checks_made(minutes)) <= @budget
+
+  @checks.map(checks => interval_for(checks))
+}
+
+// The checks made in a day by someone who waits this long after the daily reload and after each
+// check. The one that would fall on the next reload isn't needed.
+pub spec fn checks_made(minutes: Int) -> Int { (minutes_a_day - 1) / max(minutes, 1) }
+
+// This rounds up, because a shorter interval would take one more check than was paid for.
+pub fn interval_for(checks: Size) -> Int {
+  claim 1 <= result <= minutes_a_day
+  claim checks_made(result) <= checks
+  claim if checks <= most_checks { checks_made(result) == checks }
+
+  minutes_a_day.ceil_div(checks + 1)
+}

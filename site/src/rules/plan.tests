@@ -1,0 +1,62 @@
+import ./focus { Days }
+import ./risk { Risk, in_surprises, useful_checks }
+
+fn sample() -> Ranking {
+  Ranking([
+    Check { fare: 0, nth: 1, worth: 40 },
+    Check { fare: 0, nth: 2, worth: 10 },
+    Check { fare: 1, nth: 1, worth: 90 },
+    Check { fare: 1, nth: 2, worth: 30 },
+    Check { fare: 61, nth: 1, worth: 20 },
+  ])
+}
+
+test "a budget goes to the checks that avoid the most" {
+  plan = Plan(sample(), 3)
+  expect (plan.checks[0], plan.checks[1], plan.checks[61]) == (1, 2, 0)
+  expect (plan.avoided[0], plan.avoided[1]) == (40, 120)
+  expect plan.intervals()[..3] == [720, 480, 1440]
+}
+
+test "no budget buys nothing, and a huge one only what's useful" {
+  expect Plan(sample(), 0).checks.sum() == 0
+  expect Plan(sample(), 1_000_000).checks.sum() == 5
+  expect Plan(Ranking([]), 10).checks.sum() == 0
+}
+
+test "a budget stays with the fares in focus" {
+  plan = Plan(sample().within(Focus { picked: [:washington], days: Days { first: 1, last: 5 } }), 3)
+  expect plan.checks[61] == 1 and plan.checks.sum() == 1
+}
+
+test "an even spread gives every fare a check before any gets two" {
+  expect [0, 1, 3, 4, 6, 60].map(budget => sample().avoided_evenly(budget, 3))
+    == [0, 50, 150, 163, 190, 190]
+}
+
+test "an interval that doesn't divide the day is rounded up" {
+  expect [0, 1, 6, 23].map(checks => interval_for(checks)) == [1440, 720, 206, 60]
+}
+
+type SmallBudget = Int where 0 <= it <= 12
+
+test "no other way of dividing a budget among three fares avoids more" (
+  a: u8,
+  b: u8,
+  c: u8,
+  budget: SmallBudget,
+) {
+  fares = [Risk(a, 300, 3), Risk(b, 2000, 3), Risk(c, 255, 5)]
+  var least_left = F64.infinity()
+  for x in 0..=budget {
+    for y in 0..=budget - x {
+      left = fares[0].surprises_with(x)
+        + fares[1].surprises_with(y)
+        + fares[2].surprises_with(budget - x - y)
+      least_left = min(least_left, left)
+    }
+  }
+
+  avoided = in_surprises(Plan(Ranking(useful_checks(fares)), budget).avoided.sum())
+  expect avoided.is_near(fares.sum(risk => risk.surprises) - least_left, 0.00001)
+}
