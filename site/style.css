@@ -23,6 +23,7 @@ body { background: var(--paper) }
 .rose { --tone: var(--rose); --paint: var(--rose) }
 .dropped { --tone: var(--dropped); --paint: var(--dropped) }
 .held { --tone: var(--held); --paint: var(--held) }
+.planned { --tone: var(--plan); --paint: var(--plan) }
 .unknown {
   --tone: var(--muted-foreground);
   --paint: repeating-linear-gradient(135deg, var(--unknown) 0 2px, transparent 2px 5px);
@@ -82,6 +83,17 @@ main {
 
 .focus-bar p { margin: 0; font-weight: 650 }
 
+.chapter {
+  display: grid;
+  grid-template-columns: minmax(0, 1fr);
+  gap: 1.1rem;
+  margin-top: 1.6rem;
+  scroll-margin-top: 4rem;
+}
+
+.chapter > hgroup h2 { font-size: 1.4rem; letter-spacing: -0.015em }
+.chapter > hgroup p { margin: 0.2rem 0 0; color: var(--muted-foreground) }
+
 .explore {
   display: grid;
   grid-template-columns: minmax(0, 7fr) minmax(0, 4fr);
@@ -105,7 +117,7 @@ main {
   background: var(--panel);
 }
 
-.panel h2 { font-size: 1.05rem }
+.panel :is(h2, h3) { font-size: 1.05rem }
 .panel hgroup p { margin: 0; color: var(--muted-foreground); font-size: 0.85rem }
 
 /* A map is a grid of fares, with a column of routes before it and a column of figures after. */
@@ -129,6 +141,16 @@ main {
 .map-figures { align-items: center; justify-items: end; font-variant-numeric: tabular-nums }
 .map-heading { align-self: end; padding-bottom: 0.2rem; white-space: normal }
 
+.curve-key {
+  display: flex;
+  flex-wrap: wrap;
+  justify-content: center;
+  gap: 0 1rem;
+  margin: 0;
+  color: var(--muted-foreground);
+  font-size: 0.78rem;
+}
+
 .swatch {
   display: inline-block;
   width: 0.7rem;
@@ -137,20 +159,6 @@ main {
   border-radius: 2px;
   background: var(--paint);
 }
-
-dt { color: var(--foreground); font-weight: 600 }
-dd { margin: 0 }
-
-.figure {
-  color: var(--tone);
-  font-size: 1.9rem;
-  font-weight: 700;
-  font-variant-numeric: tabular-nums;
-  letter-spacing: -0.02em;
-  line-height: 1.15;
-}
-
-.detail { color: var(--muted-foreground); font-size: 0.85rem }
 
 @media (max-width: 62rem) {
   .explore { grid-template-columns: minmax(0, 1fr) }

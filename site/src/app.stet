@@ -5,6 +5,7 @@ import ./dashboard
 import ./rules/focus { Focus }
 import ./rules/words { focus_title }
 import ./views/curve_panels { AgePanel, ReactionPanel }
+import ./views/plan_panel { PlanSection }
 import ./views/stale_map { StaleMap }
 import ./views/summary { Summary }
 
@@ -21,6 +22,7 @@ view Page() {
           <ReactionPanel/>
         </div>
       </div>
+      <PlanSection/>
     </main>
     <tooltips.Tooltips delay={120ms}/>
   </div>

@@ -1,5 +1,5 @@
 // The routes and the days before departure that the person has chosen to look at.
-import ./network { DaysOut, Route, last_day }
+import ./network { DaysOut, FareId, Route, fare_id, last_day }
 import ./search { Search }
 
 // Both ends are included.
@@ -18,6 +18,10 @@ pub fn Focus.has_route(self, route: Route) -> Bool { @picked.is_empty() or @pick
 pub fn Focus.has(self, route: Route, day: Int) -> Bool { @days.has(day) and @has_route(route) }
 
 pub fn Focus.routes(self) -> List<Route> { Route.all.filter(route => @has_route(route)) }
+
+pub fn Focus.fares(self) -> List<FareId> {
+  @routes().flat_map(route => List.filled_by(@days.size(), i => fare_id(route, @days.first + i)))
+}
 
 pub fn Focus.is_everything(self) -> Bool { @picked.is_empty() and @days == all_days }
 

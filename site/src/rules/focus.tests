@@ -13,5 +13,6 @@ test "a range of days includes both of its ends" {
   focus = Focus { picked: [:miami], days: Days { first: 7, last: 9 } }
   expect [6, 7, 9, 10].map(day => focus.has(:miami, day)) == [false, true, true, false]
   expect not focus.has(:london, 8)
+  expect focus.fares() == [247, 248, 249]
   expect focus.days.size() == 3
 }

@@ -9,6 +9,16 @@ pub fn percent(share: F64?) -> Text {
 // Rounds to the nearest dollar.
 pub fn dollars(cents: Int) -> Text { "${((cents + 50) / 100).with_commas()}" }
 
+// An estimate that's too small to show is told apart from none at all.
+pub fn tenths(estimate: F64) -> Text {
+  if 0.0 < estimate < 0.05 { "< 0.1" } else { estimate.to_fixed(1) }
+}
+
+pub fn interval(minutes: Int) -> Text {
+  if minutes < 60 { return "{minutes} min" }
+  if minutes % 60 == 0 { "{minutes / 60} h" } else { "{minutes / 60} h {minutes % 60} min" }
+}
+
 pub fn day_span(days: Days) -> Text {
   if days.first == days.last { return "{days.first.with_noun("day", "days")} out" }
   "{days.first}–{days.last} days out"

@@ -12,3 +12,8 @@ test "a focus is named by its routes and its days" {
     == "Miami and London, 0–6 days out"
   expect focus_title(Focus { picked: [:london, :miami, :denver] }) == "3 routes, any day"
 }
+
+test "estimates and intervals" {
+  expect [0.0, 0.01, 12.34].map(number => tenths(number)) == ["0.0", "< 0.1", "12.3"]
+  expect [45, 60, 206].map(minutes => interval(minutes)) == ["45 min", "1 h", "3 h 26 min"]
+}

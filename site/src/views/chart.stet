@@ -34,7 +34,8 @@ pub fn scale_for(largest: F64) -> Scale {
   }
 }
 
-pub fn Scale.place(self, value: F64) -> F64 { value / F64(@step * @steps) }
+pub fn Scale.end(self) -> Int { @step * @steps }
+pub fn Scale.place(self, value: F64) -> F64 { value / F64(@end()) }
 
 pub fn Scale.ticks(self, unit: Str = "") -> List<Tick> {
   List.filled_by(@steps + 1, i => Tick {

@@ -1,13 +1,3 @@
-.curve-key {
-  display: flex;
-  flex-wrap: wrap;
-  justify-content: center;
-  gap: 0 1rem;
-  margin: 0;
-  color: var(--muted-foreground);
-  font-size: 0.78rem;
-}
-
 .likely { --paint: color-mix(in srgb, var(--held) 22%, transparent) }
 
 .dashes {

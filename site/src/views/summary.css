@@ -22,11 +22,6 @@
   transition: flex-grow 0.25s;
 }
 
-.outcome {
-  display: block;
-  margin: 0;
-}
-
 @media (max-width: 44rem) {
   .outcomes { grid-template-columns: 1fr 1fr }
 }

@@ -1,6 +1,7 @@
 // What happened to the searches that are in focus.
 import ../rules/tally { Tally }
 import ../rules/words { dollars, percent }
+import ./figure { Figure }
 
 pub view Summary(total: Tally) {
   <section class="summary" aria-label="What happened at checkout">
@@ -25,14 +26,6 @@ pub view Summary(total: Tally) {
       <span class="unknown" style.flex-grow={total.unknown}></span>
     </div>
   </section>
-}
-
-view Figure(kind: Literal, label: Str, figure: Str, children: view()) {
-  <dl class="outcome {kind}">
-    <dt><i class="swatch"></i>{label}</dt>
-    <dd class="figure">{figure}</dd>
-    <dd class="detail">children()</dd>
-  </dl>
 }
 
 fn moves(count: Int, cents: Int, direction: Str) -> Text {

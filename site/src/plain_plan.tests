@@ -1,0 +1,47 @@
+// A slow, plain planner, which page tests compare with the plan on the page. It hands out one check
+// at a time, to whichever fare gains most from it.
+import ./plain
+import ./rules/network { Route }
+import ./rules/search { Search }
+
+pub data Fare { route: Route, day: Int, surprises: F64, pace: F64, checks: Int = 0 }
+
+fn stale(rises: F64) -> F64 { 1.0 - (1.0 - (-rises).exp()) / rises }
+
+pub fn Fare.avoided_by(self, checks: Int) -> F64 {
+  if @surprises == 0.0 { return 0.0 }
+  @surprises * (1.0 - stale(@pace / F64(checks + 1)) / stale(@pace))
+}
+
+pub fn Fare.avoided(self) -> F64 { @avoided_by(@checks) }
+
+pub fn fares(searches: [Search], routes: [Route], first: Int, last: Int) -> List<Fare> {
+  var found = List<Fare>()
+  for route in routes {
+    on_route = plain.within(searches, [route], 0, 59)
+    for day in first..=last {
+      (from, to) = (max(day - 1 - day / 15, 0), min(day + 1 + day / 15, 59))
+      pool = plain.within(on_route, [route], from, to)
+      rises = F64(plain.rises(pool))
+      share = rises / F64(plain.changes(pool).size)
+      var pace = 2.0 * share
+      if rises > 0.0 {
+        for _ in 0..200 { pace *= share / stale(pace) }
+      }
+
+      found.push(Fare { route, day, surprises: rises / F64(28 * (to - from + 1)), pace })
+    }
+  }
+
+  found
+}
+
+pub fn spend(take unplanned: List<Fare>, budget: Int) -> List<Fare> {
+  var planned = unplanned
+  for _ in 0..budget {
+    best = planned.find_max_by(it => it.avoided_by(it.checks + 1) - it.avoided()) else break
+    planned[best].checks += 1
+  }
+
+  planned
+}

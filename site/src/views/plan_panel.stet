@@ -1,0 +1,88 @@
+// The budget, and what it buys.
+import ../dashboard
+import ../planner
+import ../rules/risk { in_surprises }
+import ../rules/words { percent, tenths }
+import ./figure { Figure }
+import ./returns_chart { ReturnsChart }
+import ./plan_map { PlanMap }
+
+const slider_end = 3000
+
+pub view PlanSection() {
+  <section class="chapter planned" id="plan">
+    <hgroup>
+      <h2>"Spend the price checks where they matter"</h2>
+      <p>
+        "Every fare is reloaded once a day. Each check in the budget prices one route and date "
+        "again in between. A surprise is a checkout where the fare rose."
+      </p>
+    </hgroup>
+    <div class="panel budget-row">
+      <BudgetField/>
+      <PlanFigures/>
+    </div>
+    <div class="explore">
+      <PlanMap/>
+      <ReturnsChart usual_end={slider_end}/>
+    </div>
+  </section>
+}
+
+view BudgetField() {
+  <div class="budget">
+    <label for="budget">"Price checks a day"</label>
+    <input
+      id="budget"
+      inputmode="numeric"
+      autocomplete="off"
+      aria-describedby="budget-note"
+      aria-invalid={planner.budget == :unreadable}
+      value={planner.typed_budget}
+      on.input={planner.set_budget(value)}
+    />
+    <input
+      type="range"
+      aria-label="Budget slider"
+      min="0"
+      max={slider_end}
+      step="10"
+      value={min(planner.budget.checks(), slider_end)}
+      on.input={planner.set_budget("{value}")}
+    />
+    <small id="budget-note" role="status" class.danger={planner.budget == :unreadable}>
+      match planner.budget {
+        :exact(
+          _
+        ) => "Shared among the {dashboard.focus.fares().size.with_noun("fare", "fares")} in focus."
+        :rounded_down(checks) => "Checks are whole, so that's {checks.with_commas()}."
+        :unreadable => "Type a number from 0 to a billion, such as 600."
+      }
+    </small>
+  </div>
+}
+
+view PlanFigures() {
+  live spent = planner.plan.checks.sum()
+  live spare = planner.plan.budget - @spent
+  live avoided = in_surprises(planner.plan.avoided.sum())
+  live evenly =
+    in_surprises(planner.ranking.avoided_evenly(planner.plan.budget, dashboard.focus.fares().size))
+
+  <Figure kind="planned" label="Surprises avoided" figure={tenths(@avoided)}>
+    if planner.surprises_today > 0.0 {
+      "of about {tenths(planner.surprises_today)} a day, or {percent(@avoided / planner.surprises_today)}"
+    } else {
+      "No rises were seen here"
+    }
+  </Figure>
+  <Figure kind="held" label="If spread evenly" figure={tenths(@evenly)}>
+    "avoided a day with the same budget"
+  </Figure>
+  <Figure kind="planned" label="Checks used" figure={@spent.with_commas()}>
+    "of {planner.plan.budget.with_commas()}"
+    if @spare > 0 {
+      ". No fare is checked more than hourly, or without a rise nearby."
+    }
+  </Figure>
+}

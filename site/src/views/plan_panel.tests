@@ -1,0 +1,88 @@
+import test_tabs { BrowserTab, css, open_tab }
+import ../plain_plan
+import ../rules/invent { invent }
+import ../rules/network { Route }
+
+with test_tabs
+
+fn figures(tab: BrowserTab) -> List<Text> { tab.texts(css(".budget-row .figure")) }
+
+fn checks_by_route(tab: BrowserTab) -> List<Int> {
+  tab.texts(css(".route-checks"))
+    .map(text => text.replace(",", "").to_int() else panic("not a number"))
+}
+
+test "the plan is the one that a plain planner makes" {
+  tab = open_tab("/")
+  fares = plain_plan.spend(plain_plan.fares(invent(1), Route.all, 0, 59), 600)
+  (avoided, today) = (fares.sum(it => it.avoided()), fares.sum(it => it.surprises))
+  expect figures(tab) == [avoided.to_fixed(1), fares.sum(it => it.avoided_by(1)).to_fixed(1), "600"]
+  expect tab.is_visible(
+    "of about {today.to_fixed(1)} a day, or {(100.0 * avoided / today).to_fixed(1)}%"
+  )
+  expect checks_by_route(tab)
+    == Route.all.map(route => fares.filter(it => it.route == route).sum(it => it.checks))
+
+  gain = plain_plan.spend(fares, 100).sum(it => it.avoided()) - avoided
+  expect tab.is_visible("Another 100 checks would avoid {gain.to_fixed(1)} more a day.")
+}
+
+test "the map gives each fare's interval, and only to the fares in focus" {
+  tab = open_tab("/")
+  tab.click("Denver")
+  tab.type("Fewest days out", "25")
+  tab.type("Most days out", "25")
+  tab.type("Price checks a day", "6")
+  cell = css(".plan-map .fare-grid i:nth-child({5 * 60 + 25 + 1})")
+  expect tab.attribute(cell, "data-tip")
+    == "Denver, 25 days out: every 3 h 26 min, which takes 6 checks a day"
+  expect tab.attribute(cell, "data-shade") == "4"
+  expect tab.count(css(".plan-map .fare-grid [data-shade='0']")) == 599
+  expect tab.is_visible("Shared among the 1 fare in focus.")
+}
+
+test "a budget that's more than is useful isn't all spent" {
+  tab = open_tab("/")
+  tab.click("New York")
+  tab.type("Most days out", "1")
+  expect figures(tab)[2] == "46"
+  expect tab.has_text(css(".budget-row"), "of 600. No fare is checked more than hourly")
+  expect tab.is_visible("More checks would avoid nothing more.")
+}
+
+test "the field and the slider set the same budget" {
+  tab = open_tab("/")
+  tab.type("Budget slider", "1250")
+  expect tab.value("Price checks a day") == "1250"
+  expect checks_by_route(tab).sum() == 1250
+  tab.type("Price checks a day", "2,000")
+  expect tab.value("Budget slider") == "2000"
+  expect checks_by_route(tab).sum() == 2000
+}
+
+test "a fraction of a check isn't spent, and nor is a budget that can't be read" {
+  tab = open_tab("/")
+  tab.type("Price checks a day", "12.9")
+  expect checks_by_route(tab).sum() == 12
+  expect tab.is_visible("Checks are whole, so that's 12.")
+  for mistake in ["-5", "", "plenty"] {
+    tab.type("Price checks a day", mistake)
+    expect figures(tab) == ["0.0", "0.0", "0"]
+    expect tab.is_visible("Type a number from 0 to a billion, such as 600.")
+  }
+}
+
+test "the chart of returns passes through the plan and the even spread" {
+  tab = open_tab("/")
+  expect tab.texts(css(".returns .x-tick")).last() == "3,000"
+  expect tab.texts(css(".returns .y-tick")).last() == "200"
+
+  // A budget of 600 is a fifth of the way along the plot, which is 386 units wide and 128 high.
+  fares = plain_plan.spend(plain_plan.fares(invent(1), Route.all, 0, 59), 600)
+  planned = (136.0 - 128.0 * fares.sum(it => it.avoided()) / 200.0).round_to(1)
+  evenly = (136.0 - 128.0 * fares.sum(it => it.avoided_by(1)) / 200.0).round_to(1)
+  expect tab.attribute(css(".returns circle"), "cx") == "117.2"
+  expect tab.attribute(css(".returns circle"), "cy") == "{planned}"
+  expect (tab.attribute(css(".returns .best"), "d") else "").contains("L117.2 {planned}L")
+  expect (tab.attribute(css(".returns .evenly"), "d") else "").contains("L117.2 {evenly}L")
+}

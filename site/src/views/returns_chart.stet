@@ -1,0 +1,55 @@
+// What other budgets would avoid, with the plan beside an even spread.
+import ../dashboard
+import ../planner
+import ../rules/risk { in_surprises }
+import ../rules/words { tenths }
+import ./chart { Chart, Spot, path_through, pixel_x, pixel_y, scale_for }
+
+const samples = 40
+const another = 100
+
+// The chart runs to `usual_end` checks, or further if the plan does, or less if fewer are useful.
+pub view ReturnsChart(usual_end: Size) {
+  live spent = planner.plan.checks.sum()
+  live x_scale = scale_for(F64(min(max(usual_end, @spent), planner.ranking.checks.size)))
+  live y_scale = scale_for(planner.surprises_today)
+  live budgets = List.filled_by(samples + 1, i => i * @x_scale.end() / samples)
+  live fares = dashboard.focus.fares().size
+  live planned = @budgets.map(budget => spot(budget, planner.ranking.avoided_with(budget)))
+  live evenly = @budgets.map(budget => spot(budget, planner.ranking.avoided_evenly(budget, @fares)))
+  live chosen = spot(@spent, planner.plan.avoided.sum())
+  live gain = planner.ranking.avoided_with(@spent + another) - planner.plan.avoided.sum()
+
+  fn spot(budget: Int, avoided: Int) -> Spot {
+    Spot { x: @x_scale.place(F64(budget)), y: @y_scale.place(in_surprises(avoided)) }
+  }
+
+  <section class="panel returns">
+    <hgroup>
+      <h3>"Surprises avoided a day, by budget"</h3>
+      <p class="finding">
+        if @gain == 0 {
+          "More checks would avoid nothing more."
+        } else {
+          "Another {another} checks would avoid {tenths(in_surprises(@gain))} more a day."
+        }
+      </p>
+    </hgroup>
+    <Chart
+      label="The surprises that each budget would avoid, under the plan and spread evenly"
+      x_title="Price checks a day"
+      x_ticks={@x_scale.ticks()}
+      y_ticks={@y_scale.ticks()}
+    >
+      <path class="lead" d={path_through(@planned + @evenly.reversed())}/>
+      <path class="evenly" d={path_through(@evenly)}/>
+      <path class="best" d={path_through(@planned)}/>
+      <path class="plumb" d={path_through([Spot { ..@chosen, y: 0.0 }, @chosen])}/>
+      <circle cx={pixel_x(@chosen.x)} cy={pixel_y(@chosen.y)} r="5"/>
+    </Chart>
+    <p class="curve-key">
+      <span class="planned"><i class="swatch"></i>"Worst fares first"</span>
+      <span class="held"><i class="swatch"></i>"Spread evenly"</span>
+    </p>
+  </section>
+}
