@@ -117,6 +117,7 @@ main {
   background: var(--panel);
 }
 
+.panel > header { display: flex; align-items: start; justify-content: space-between; gap: 1rem }
 .panel :is(h2, h3) { font-size: 1.05rem }
 .panel hgroup p { margin: 0; color: var(--muted-foreground); font-size: 0.85rem }
 

@@ -4,8 +4,9 @@ import ../planner
 import ../rules/risk { in_surprises }
 import ../rules/words { percent, tenths }
 import ./figure { Figure }
-import ./returns_chart { ReturnsChart }
 import ./plan_map { PlanMap }
+import ./returns_chart { ReturnsChart }
+import ./schedule_table { ScheduleTable }
 
 const slider_end = 3000
 
@@ -26,6 +27,7 @@ pub view PlanSection() {
       <PlanMap/>
       <ReturnsChart usual_end={slider_end}/>
     </div>
+    <ScheduleTable/>
   </section>
 }
 

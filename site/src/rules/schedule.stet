@@ -1,0 +1,77 @@
+// The plan as a list of instructions, in which neighboring days with the same interval share a
+// line.
+import csv
+import ./focus { Days }
+import ./network { Route, day_of, fare_count, route_of }
+import ./plan { Plan, checks_made, interval_for }
+import ./risk { in_surprises }
+
+// `checks` and `avoided` are for a day, over all of the line's fares.
+pub data Line { route: Route, days: Days, minutes: Int, checks: Int, avoided: Int }
+
+// The line's checks are enough to refresh each of its fares at its interval.
+spec fn Line.is_paid_for(self) -> Bool { @days.size() * checks_made(@minutes) <= @checks }
+
+pub fn schedule(plan: Plan) -> List<Line> {
+  claim result.sum(line => line.checks) == plan.checks.sum()
+  claim every line in result { line.is_paid_for() }
+  claim result.sum(line => line.checks) <= plan.budget
+
+  var lines = List<Line>()
+  for fare in 0..fare_count {
+    checks = plan.checks[fare]
+    if checks == 0 { continue }
+
+    days = Days { first: day_of(fare), last: day_of(fare) }
+    next = Line {
+      route: route_of(fare),
+      days,
+      minutes: interval_for(checks),
+      checks,
+      avoided: plan.avoided[fare],
+    }
+
+    if lines.last() is some(last) and last.leads_into(next) {
+      lines[lines.size - 1] = last.joined(next)
+    } else {
+      lines.push(next)
+    }
+  }
+
+  lines
+}
+
+fn Line.leads_into(self, next: Line) -> Bool {
+  @route == next.route and @days.last + 1 == next.days.first and @minutes == next.minutes
+}
+
+fn Line.joined(self, next: Line) -> Line {
+  require @leads_into(next)
+
+  Line {
+    ..self,
+    days: Days { first: @days.first, last: next.days.last },
+    checks: @checks + next.checks,
+    avoided: @avoided + next.avoided,
+  }
+}
+
+pub fn to_csv(lines: [Line]) -> Text {
+  var out = csv.Writer.for_programs(',')
+  out.write_row([
+    "route", "from_days_out", "to_days_out", "refresh_minutes", "checks_a_day",
+    "surprises_avoided_a_day",
+  ])
+  for line in lines {
+    out.write_row([
+      "BOS-{line.route.code}",
+      "{line.days.first}",
+      "{line.days.last}",
+      "{line.minutes}",
+      "{line.checks}",
+      in_surprises(line.avoided).to_fixed(3),
+    ])
+  }
+
+  out.take_text()
+}

@@ -1,0 +1,76 @@
+// The plan as a table, to sort, page through and download.
+import browser
+import fields
+import icons { Icon }
+import extra/data_table { column }
+import ../planner
+import ../rules/focus { Days }
+import ../rules/risk { in_surprises }
+import ../rules/schedule { Line, schedule, to_csv }
+import ../rules/words { day_span, interval }
+
+data Row { route: Text, first: Int, last: Int, minutes: Int, checks: Int, avoided: F64 }
+Row is fields.Fields
+
+pub view ScheduleTable() {
+  var query = data_table.Query { page_size: 10 }
+
+  live lines = schedule(planner.plan)
+  live columns = [
+    column("route", "Route"),
+    column("first", "Departure"),
+    column("minutes", "Refresh every"),
+    column("checks", "Checks a day"),
+    column("avoided", "Surprises avoided a day"),
+  ]
+  live table = data_table.table(
+    @lines.map(line => row_for(line)),
+    row => "{row.route} {row.first}",
+    @columns,
+    @query,
+    default_sort: "minutes,-avoided",
+    on.query: @query = value,
+  )
+
+  <section class="panel schedule">
+    <header>
+      <hgroup>
+        <h3>"The schedule"</h3>
+        <p>"Any fare that isn't listed keeps its one reload a day."</p>
+      </hgroup>
+      <button
+        class="small"
+        disabled={@lines.is_empty()}
+        on.click={Files.download(File([to_csv(@lines)], "refresh-schedule.csv"))}
+      >
+        <Icon name={icons.download}/>"Download CSV"
+      </button>
+    </header>
+    <data_table.Table
+      table={@table}
+      label="Refresh schedule"
+      empty="No checks are planned. Raise the budget, or choose fares that have risen."
+    >
+      view cell(row, field) {
+        match field {
+          "first" => "{day_span(Days { first: row.first, last: row.last })}"
+          "minutes" => "{interval(row.minutes)}"
+          "avoided" => "{row.avoided.to_fixed(2)}"
+          else => "{@table.cell_text(row, field)}"
+        }
+      }
+    </data_table.Table>
+    <data_table.Footer table={@table}/>
+  </section>
+}
+
+fn row_for(line: Line) -> Row {
+  Row {
+    route: line.route.city,
+    first: line.days.first,
+    last: line.days.last,
+    minutes: line.minutes,
+    checks: line.checks,
+    avoided: in_surprises(line.avoided),
+  }
+}
