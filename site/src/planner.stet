@@ -2,7 +2,7 @@
 import ./dashboard
 import ./rules/budget { read_budget }
 import ./rules/plan { Plan, Ranking }
-import ./rules/risk { risks, useful_checks }
+import ./rules/risk { in_surprises, risks, useful_checks }
 
 pub var typed_budget = "600"
 
@@ -14,6 +14,7 @@ live all_checks = Ranking(useful_checks(@all_risks))
 
 pub live ranking = @all_checks.within(dashboard.focus)
 pub live plan = Plan(@ranking, @budget.checks())
+pub live avoided = in_surprises(@plan.avoided.sum())
 pub live surprises_today = dashboard.focus.fares().sum(fare => @all_risks[fare].surprises)
 
 pub fn set_budget(typed: Str) { @typed_budget = typed }

@@ -5,6 +5,7 @@ import ../rules/risk { in_surprises }
 import ../rules/words { percent, tenths }
 import ./figure { Figure }
 import ./plan_map { PlanMap }
+import ./replay_panel { ReplayPanel }
 import ./returns_chart { ReturnsChart }
 import ./schedule_table { ScheduleTable }
 
@@ -27,7 +28,10 @@ pub view PlanSection() {
       <PlanMap/>
       <ReturnsChart usual_end={slider_end}/>
     </div>
-    <ScheduleTable/>
+    <div class="explore">
+      <ScheduleTable/>
+      <ReplayPanel/>
+    </div>
   </section>
 }
 
@@ -67,13 +71,12 @@ view BudgetField() {
 view PlanFigures() {
   live spent = planner.plan.checks.sum()
   live spare = planner.plan.budget - @spent
-  live avoided = in_surprises(planner.plan.avoided.sum())
   live evenly =
     in_surprises(planner.ranking.avoided_evenly(planner.plan.budget, dashboard.focus.fares().size))
 
-  <Figure kind="planned" label="Surprises avoided" figure={tenths(@avoided)}>
+  <Figure kind="planned" label="Surprises avoided" figure={tenths(planner.avoided)}>
     if planner.surprises_today > 0.0 {
-      "of about {tenths(planner.surprises_today)} a day, or {percent(@avoided / planner.surprises_today)}"
+      "of about {tenths(planner.surprises_today)} a day, or {percent(planner.avoided / planner.surprises_today)}"
     } else {
       "No rises were seen here"
     }

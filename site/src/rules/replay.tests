@@ -1,0 +1,23 @@
+import ./invent { days_logged, invent }
+import ./plan { Plan, Ranking }
+import ./risk { in_surprises, risks, useful_checks }
+import ./survey { Survey }
+
+test "a plan with no checks replays the searches as they were" {
+  intervals = Plan(Ranking([]), 0).intervals()
+  expect Trial { seed: 3, focus: Focus {}, intervals }.run() == tally(invent(3))
+}
+
+// The replay uses the market's hidden truth, which the estimate never sees.
+test "the estimate of surprises avoided is within 6% of what a replay finds" {
+  set_time_limit(120s)
+  seed = each(1..=4)
+  searches = invent(seed)
+  ranking = Ranking(useful_checks(risks(Survey(searches))))
+  for budget in [100, 600, 3000] {
+    plan = Plan(ranking, budget)
+    after = Trial { seed, focus: Focus {}, intervals: plan.intervals() }.run()
+    avoided = F64(tally(searches).rises - after.rises) / F64(days_logged)
+    expect in_surprises(plan.avoided.sum()).is_near(avoided, 0.06 * avoided)
+  }
+}

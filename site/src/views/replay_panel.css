@@ -1,0 +1,17 @@
+.replay { align-content: start; gap: 1.2rem }
+
+.comparison {
+  display: grid;
+  grid-template-columns: auto minmax(0, 1fr) 2.8rem;
+  align-items: center;
+  gap: 0.4rem 0.7rem;
+  font-size: 0.9rem;
+}
+
+.comparison b { grid-column: 1 / -1 }
+
+.track { height: 1.4rem; overflow: hidden; border-radius: 4px; background: var(--blank) }
+.track i { display: block; height: 100%; background: var(--paint); transition: width 0.5s ease-out }
+
+.count { font-variant-numeric: tabular-nums; font-weight: 600; text-align: end }
+.verdict { margin: 0; padding: 0.7rem 0.9rem; border-radius: 8px; background: var(--selected) }
