@@ -8,6 +8,11 @@
   --shade-5: light-dark(#94260f, #ffc58a);
 }
 
+.hot-spots { display: flex; flex-wrap: wrap; align-items: center; gap: 0.4rem }
+.hot-spots button { border-radius: 1rem }
+.hot-spots button[aria-pressed="true"] { outline: 1.5px solid var(--rose) }
+.hot-spots b { color: var(--rose) }
+
 .route {
   display: flex;
   justify-content: start;

@@ -1,5 +1,6 @@
 // The map of where fares go stale, which is also where the person picks what to look at.
 import ../dashboard
+import ../rules/hot_spots { hot_spots }
 import ../rules/network { FareId, Route, day_of, days_on_sale, fare_count, route_of }
 import ../rules/survey { Survey, pool_around }
 import ../rules/words { day_span, percent }
@@ -17,6 +18,7 @@ pub view StaleMap() {
       <h2>"Where fares go stale"</h2>
       <p>"Drag across the days before departure, or click routes, and the whole page follows."</p>
     </hgroup>
+    <HotSpots/>
     <div class="map">
       <div class="map-routes" role="group" aria-label="Routes">
         <small class="map-heading">"Rises by day"</small>
@@ -46,6 +48,24 @@ pub view StaleMap() {
     </div>
     <ShadeKey title="Checkouts that met a rise" labels={step_labels}/>
   </section>
+}
+
+view HotSpots() {
+  live spots = hot_spots(dashboard.survey, 3)
+
+  <div class="hot-spots">
+    <small>"Worst weeks"</small>
+    for spot in @spots key spot.route {
+      <button
+        class="small"
+        aria-pressed={dashboard.focus == spot.focus()}
+        on.click={dashboard.show(spot.focus())}
+      >
+        "{spot.route.city}, {day_span(spot.days)} "
+        <b>{percent(spot.share)}</b>
+      </button>
+    }
+  </div>
 }
 
 view RouteButton(route: Route) {

@@ -59,3 +59,27 @@ test "the bars count the rises on the picked routes" {
   style = tab.attribute(css(".rises-by-day div:nth-child(6) i"), "style") else ""
   expect style.contains("height: {100 * counts[5] / (counts.max() else 0)}%")
 }
+
+test "the worst week is one click away, and its share is the one that was promised" {
+  tab = open_tab("/")
+  searches = invent(1)
+  var worst: (F64, Text, Text) = (0.0, "", "")
+  for route in Route.all {
+    on_route = plain.within(searches, [route], 0, 59)
+    for first in 0..54 {
+      week = plain.within(on_route, [route], first, first + 6)
+      share = F64(plain.rises(week)) / F64(plain.changes(week).size)
+      if share > worst.0 {
+        worst =
+          (share, "{route.city}, {first}–{first + 6} days out", plain.headline_figures(week)[0])
+      }
+    }
+  }
+
+  (_, place, figure) = worst
+  expect tab.texts(css(".hot-spots button"))[0] == "{place} {figure}"
+  tab.click("London")
+  tab.click(css(".hot-spots button:first-of-type"))
+  expect tab.texts(css(".focus-bar p")) == [place]
+  expect tab.texts(css(".summary .figure"))[0] == figure
+}
