@@ -91,8 +91,16 @@ main {
   scroll-margin-top: 4rem;
 }
 
-.chapter > hgroup h2 { font-size: 1.4rem; letter-spacing: -0.015em }
-.chapter > hgroup p { margin: 0.2rem 0 0; color: var(--muted-foreground) }
+.chapter h2 { font-size: 1.4rem; letter-spacing: -0.015em }
+.chapter h2 + p { margin: 0.2rem 0 0; color: var(--muted-foreground) }
+
+section > header {
+  display: flex;
+  flex-wrap: wrap;
+  align-items: center;
+  justify-content: space-between;
+  gap: 0.5rem 1rem;
+}
 
 .explore {
   display: grid;
@@ -117,7 +125,6 @@ main {
   background: var(--panel);
 }
 
-.panel > header { display: flex; align-items: start; justify-content: space-between; gap: 1rem }
 .panel :is(h2, h3) { font-size: 1.05rem }
 .panel hgroup p { margin: 0; color: var(--muted-foreground); font-size: 0.85rem }
 

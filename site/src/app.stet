@@ -6,6 +6,7 @@ import ./rules/focus { Focus }
 import ./rules/words { focus_title }
 import ./views/curve_panels { AgePanel, ReactionPanel }
 import ./views/plan_panel { PlanSection }
+import ./views/receipts { Receipts }
 import ./views/stale_map { StaleMap }
 import ./views/summary { Summary }
 
@@ -23,6 +24,7 @@ view Page() {
         </div>
       </div>
       <PlanSection/>
+      <Receipts/>
     </main>
     <tooltips.Tooltips delay={120ms}/>
   </div>

@@ -9,6 +9,15 @@ pub fn percent(share: F64?) -> Text {
 // Rounds to the nearest dollar.
 pub fn dollars(cents: Int) -> Text { "${((cents + 50) / 100).with_commas()}" }
 
+pub fn exact_dollars(cents: Int) -> Text {
+  "${(cents / 100).with_commas()}.{(cents % 100).zero_pad(2)}"
+}
+
+pub fn signed_dollars(cents: Int) -> Text {
+  sign = if cents > 0 { "+" } else if cents < 0 { "−" } else { "" }
+  sign + exact_dollars(cents.abs())
+}
+
 // An estimate that's too small to show is told apart from none at all.
 pub fn tenths(estimate: F64) -> Text {
   if 0.0 < estimate < 0.05 { "< 0.1" } else { estimate.to_fixed(1) }

@@ -1,6 +1,7 @@
 test "shares and money" {
   expect percent(0.12345) == "12.3%"
   expect percent(none) == "unknown"
+  expect [-5, 0, 123_450].map(cents => signed_dollars(cents)) == ["−$0.05", "$0.00", "+$1,234.50"]
   expect [dollars(149), dollars(150), dollars(123_456_700)] == ["$1", "$2", "$1,234,567"]
 }
 

@@ -1,0 +1,18 @@
+import ./samples { billed, left, moved }
+import ./search { Checkout }
+
+test "each example finds its own kind of search, wherever it starts" {
+  turn = each(0..5)
+  searches = [
+    moved(12),
+    billed(Checkout { final_price: 23_500, bags: 3500 }),
+    billed(Checkout { final_price: 20_300, exchange: 300 }),
+    billed(Checkout { final_price: 22_500, bags: 3500 }),
+    left(),
+  ]
+  dull: List<Search> = [moved(0), moved(-10)]
+  expect Example.all.filter_map(example => example.find(dull + searches + dull, turn)) == searches
+  expect Example.all.all(example => example.find(dull, turn) is none)
+}
+
+test "there are no examples among no searches" { expect Example.real_rise.find([], 0) is none }

@@ -1,0 +1,39 @@
+import test_tabs { BrowserTab, css, open_tab }
+
+with test_tabs
+
+// The amounts on a receipt, in cents: displayed, fare change, bags, seats, currency and final
+// price.
+fn amounts(tab: BrowserTab, example: Str) -> List<Int> {
+  tab.texts(css("[data-example={example}] dd")).map(text => {
+    text.replace("−", "-").replace("$", "").replace(",", "").replace(".", "").to_int()
+      else panic("not an amount")
+  })
+}
+
+test "each receipt adds up, and is judged by its fare alone" {
+  tab = open_tab("/")
+  for _ in 0..4 {
+    expect tab.texts(css(".stamp"))
+      == ["Fare rose", "Fare held", "Fare held", "Fare dropped", "Unknown"]
+    bills = ["real_rise", "extras", "currency", "hidden_drop"].map(example => amounts(tab, example))
+    expect bills.all(bill => bill[..5].sum() == bill[5])
+    expect bills[0][1] > 0
+    expect bills[1][1] == 0 and bills[1][2] % 3500 == 0 and bills[1][2] + bills[1][3] > 0
+    expect bills[2][1..4] == [0, 0, 0] and bills[2][4] != 0
+    expect bills[3][1] < 0 and bills[3][5] > bills[3][0]
+    expect tab.texts(css("[data-example=no_checkout] dd"))[1..] == ["?", "?"]
+
+    tab.click("Show other searches")
+    expect amounts(tab, "real_rise") != bills[0]
+  }
+}
+
+test "the receipts come from the focus, which may have none of a kind" {
+  tab = open_tab("/")
+  tab.click("Seattle")
+  expect tab.texts(css(".flight")) == List.filled(5, "BOS SEA")
+  tab.type("Fewest days out", "58")
+  tab.type("Most days out", "58")
+  expect tab.texts(css("[data-example=real_rise] p")) == ["No search in focus is like this."]
+}
