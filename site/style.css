@@ -31,6 +31,10 @@ body { background: var(--paper) }
 
 .page { --gutter: max(1rem, (100vw - 84rem) / 2, 2.2vw) }
 
+/* The curves glide to a new shape after a click, and follow a drag at once. */
+.curves { --glide: 0.25s }
+.curves.following { --glide: 0s }
+
 main {
   display: grid;
   grid-template-columns: minmax(0, 1fr);

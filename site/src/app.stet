@@ -18,7 +18,7 @@ view Page() {
       <Summary total={dashboard.total}/>
       <div class="explore">
         <StaleMap/>
-        <div class="curves">
+        <div class="curves" class.following={dashboard.is_brushing}>
           <AgePanel/>
           <ReactionPanel/>
         </div>

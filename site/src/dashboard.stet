@@ -12,6 +12,7 @@ pub var focus = Focus {}
 // The pointer that is brushing the days, if one is, and what it has hold of.
 var brushing: (Int, Drag)? = none
 
+pub live is_brushing = @brushing is not none
 pub live searches = invent(@seed)
 pub live survey = Survey(@searches)
 pub live focused = @focus.select(@searches)

@@ -1,4 +1,4 @@
-path { transition: d 0.2s ease-out }
+path { transition: d var(--glide) ease-out }
 
 .band { fill: var(--tone); stroke: var(--tone); opacity: 0.14 }
 .line { fill: none; stroke: var(--tone); stroke-width: 2.2; stroke-linejoin: round }
@@ -9,7 +9,7 @@ circle {
   fill: var(--tone);
   stroke: transparent;
   stroke-width: 16;
-  transition: cy 0.2s ease-out;
+  transition: cy var(--glide) ease-out;
 }
 
 circle:hover { stroke: color-mix(in srgb, var(--tone) 25%, transparent) }

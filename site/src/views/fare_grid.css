@@ -6,26 +6,28 @@
 
 .fare-grid { grid-auto-rows: var(--row-height) }
 
-.shade {
+/* Fading by color, with no opacity or transition, keeps 600 cells quick to paint while brushing. */
+.shade { background: color-mix(in srgb, var(--fill) var(--strength, 100%), var(--panel)) }
+.faded { --strength: 30% }
+
+.shade:not([data-shade]) {
   background: repeating-linear-gradient(135deg, var(--unknown) 0 1px, transparent 1px 4px);
-  transition: opacity 0.15s;
 }
 
 .fare-grid .shade {
   margin-block: 1px;
   margin-inline-end: var(--cell-gap);
-  border-radius: 2px;
+  border-radius: calc(2 * var(--cell-gap));
 }
 
 .fare-grid .shade:hover { outline: 2px solid var(--foreground); z-index: 1 }
-.faded { opacity: 0.3 }
 
-.shade[data-shade="0"] { background: var(--blank) }
-.shade[data-shade="1"] { background: var(--shade-1) }
-.shade[data-shade="2"] { background: var(--shade-2) }
-.shade[data-shade="3"] { background: var(--shade-3) }
-.shade[data-shade="4"] { background: var(--shade-4) }
-.shade[data-shade="5"] { background: var(--shade-5) }
+.shade[data-shade="0"] { --fill: var(--blank) }
+.shade[data-shade="1"] { --fill: var(--shade-1) }
+.shade[data-shade="2"] { --fill: var(--shade-2) }
+.shade[data-shade="3"] { --fill: var(--shade-3) }
+.shade[data-shade="4"] { --fill: var(--shade-4) }
+.shade[data-shade="5"] { --fill: var(--shade-5) }
 
 .day-axis {
   padding-top: 0.15rem;

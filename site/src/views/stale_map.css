@@ -50,5 +50,4 @@
   margin-inline-end: var(--cell-gap);
   border-radius: 2px 2px 0 0;
   background: var(--rose);
-  transition: height 0.25s;
 }

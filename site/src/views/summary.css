@@ -17,10 +17,7 @@
   overflow: hidden;
 }
 
-.split-bar span {
-  background: var(--paint);
-  transition: flex-grow 0.25s;
-}
+.split-bar span { background: var(--paint) }
 
 @media (max-width: 44rem) {
   .outcomes { grid-template-columns: 1fr 1fr }
