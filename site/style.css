@@ -85,7 +85,8 @@ main {
   background: var(--panel);
 }
 
-.focus-bar p { margin: 0; font-weight: 650 }
+.focus-bar p { flex: 1; margin: 0; font-weight: 650 }
+.focus-bar a { font-size: 0.9rem }
 
 .chapter {
   display: grid;
@@ -144,6 +145,7 @@ section > header {
 .map-routes,
 .map-figures {
   display: grid;
+  grid-template-columns: minmax(0, 1fr);
   grid-template-rows: var(--heading-height);
   grid-auto-rows: var(--row-height);
   white-space: nowrap;
@@ -172,13 +174,19 @@ section > header {
   background: var(--paint);
 }
 
+.schedule { grid-template-rows: auto 1fr auto }
+.schedule table :is(th, td) { background: var(--panel) }
+.schedule table tbody td { height: auto; padding-block: 0.35rem }
+
 @media (max-width: 62rem) {
   .explore { grid-template-columns: minmax(0, 1fr) }
 }
 
 @media (max-width: 44rem) {
   .panel { padding-inline: 0.7rem }
-  .map { --cell-gap: 0px; grid-template-columns: 2.8rem minmax(0, 1fr) 2.6rem; column-gap: 0.4rem }
+  .map { --cell-gap: 0px; grid-template-columns: 3.2rem minmax(0, 1fr) 2.6rem; column-gap: 0.4rem }
+  .map small { font-size: 0.72rem }
+  .masthead h1 { font-size: 1.2rem }
 }
 
 @media (prefers-reduced-motion: reduce) {

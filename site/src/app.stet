@@ -2,9 +2,11 @@
 import icons { Icon }
 import widgets/tooltips
 import ./dashboard
+import ./planner
 import ./rules/focus { Focus }
-import ./rules/words { focus_title }
+import ./rules/words { focus_title, tenths }
 import ./views/curve_panels { AgePanel, ReactionPanel }
+import ./views/method { Method }
 import ./views/plan_panel { PlanSection }
 import ./views/receipts { Receipts }
 import ./views/stale_map { StaleMap }
@@ -25,6 +27,7 @@ view Page() {
       </div>
       <PlanSection/>
       <Receipts/>
+      <Method/>
     </main>
     <tooltips.Tooltips delay={120ms}/>
   </div>
@@ -34,7 +37,9 @@ view Masthead() {
   <header class="masthead">
     <hgroup>
       <h1><Icon name={icons.plane_takeoff}/>"Fares that change at checkout"</h1>
-      <p>"Four invented weeks of searches for Kittiwake Air's flights from Boston"</p>
+      <p>
+        "Shoppers leave when the fare they clicked goes up. Here are four invented weeks of searches for flights from Boston."
+      </p>
     </hgroup>
     <button on.click={dashboard.invent_again()}>
       <Icon name={icons.dices}/>"Invent new searches"
@@ -46,6 +51,10 @@ view Masthead() {
 view FocusBar() {
   <div class="focus-bar">
     <p role="status">{focus_title(dashboard.focus)}</p>
+    <a class="wide-only" href="#plan">
+      "{planner.plan.checks.sum().with_noun("check", "checks")} a day would avoid {tenths(planner.avoided)} surprises"
+      <Icon name={icons.arrow_down}/>
+    </a>
     <button
       class="small"
       disabled={dashboard.focus.is_everything()}

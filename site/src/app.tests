@@ -27,3 +27,23 @@ test "inventing new searches changes the figures" {
   tab.click("Invent new searches")
   expect tab.texts(css(".summary .figure")) == plain.headline_figures(invent(2))
 }
+
+test "the bar at the top gives the plan's figures" {
+  tab = open_tab("/")
+  tab.type("Price checks a day", "250")
+  avoided = tab.texts(css(".budget-row .figure"))[0]
+  expect tab.texts(css(".focus-bar a")) == ["250 checks a day would avoid {avoided} surprises"]
+}
+
+test "the page fits a phone" {
+  tab = open_tab("/")
+  tab.resize(360, 740)
+  expect not tab.overflows_horizontally(css("html"))
+}
+
+test "no run of clicks and typing breaks the page" {
+  set_time_limit(180s)
+  tab = open_tab("/")
+  tab.run_random_steps(40)
+  expect tab.count(css(".summary .figure")) == 4
+}

@@ -1,21 +1,26 @@
 // The parts that the line charts share. Within a chart, both x and y run from 0 to 1.
 
 const width = 440.0
-const height = 172.0
 const left = 40.0
 const right = width - 14.0
 const top = 8.0
-const bottom = height - 36.0
+const room_below = 36.0
 
 pub data Spot { x: F64, y: F64 }
 pub data Tick { at: F64, label: Text }
 
-pub fn pixel_x(x: F64) -> F64 { (left + x * (right - left)).round_to(1) }
-pub fn pixel_y(y: F64) -> F64 { (bottom - y * (bottom - top)).round_to(1) }
+// The rectangle inside a chart's axes. All the charts are equally wide.
+pub data Plot { height: F64 }
 
-pub fn path_through(spots: [Spot]) -> Text {
+pub const short_plot = Plot { height: 128.0 }
+pub const tall_plot = Plot { height: 256.0 }
+
+pub fn Plot.x(self, x: F64) -> F64 { (left + x * (right - left)).round_to(1) }
+pub fn Plot.y(self, y: F64) -> F64 { (top + (1.0 - y) * @height).round_to(1) }
+
+pub fn Plot.path(self, spots: [Spot]) -> Text {
   if spots.is_empty() { return "" }
-  "M" + spots.map(spot => "{pixel_x(spot.x)} {pixel_y(spot.y)}").join("L")
+  "M" + spots.map(spot => "{@x(spot.x)} {@y(spot.y)}").join("L")
 }
 
 // An axis from zero that's marked in round steps.
@@ -44,16 +49,25 @@ pub fn Scale.ticks(self, unit: Str = "") -> List<Tick> {
   })
 }
 
-pub view Chart(label: Str, x_title: Str, x_ticks: [Tick], y_ticks: [Tick], children: view()) {
-  <svg class="chart" viewBox="0 0 {width} {height}" role="img" aria-label={label}>
+pub view Chart(
+  plot: Plot,
+  label: Str,
+  x_title: Str,
+  x_ticks: [Tick],
+  y_ticks: [Tick],
+  children: view(),
+) {
+  bottom = plot.y(0.0)
+
+  <svg class="chart" viewBox="0 0 {width} {bottom + room_below}" role="img" aria-label={label}>
     for i, tick in y_ticks key i {
-      <line x1={left} x2={right} y1={pixel_y(tick.at)} y2={pixel_y(tick.at)}/>
-      <text class="y-tick" x={left - 7.0} y={pixel_y(tick.at) + 4.0}>{tick.label}</text>
+      <line x1={left} x2={right} y1={plot.y(tick.at)} y2={plot.y(tick.at)}/>
+      <text class="y-tick" x={left - 7.0} y={plot.y(tick.at) + 4.0}>{tick.label}</text>
     }
     for i, tick in x_ticks key i {
-      <text class="x-tick" x={pixel_x(tick.at)} y={bottom + 16.0}>{tick.label}</text>
+      <text class="x-tick" x={plot.x(tick.at)} y={bottom + 16.0}>{tick.label}</text>
     }
-    <text x={pixel_x(0.5)} y={height - 3.0}>{x_title}</text>
+    <text x={plot.x(0.5)} y={bottom + room_below - 3.0}>{x_title}</text>
     children()
   </svg>
 }

@@ -6,5 +6,5 @@ test "a scale reaches its largest value in round steps" {
 }
 
 test "a path runs from the bottom left of the plot to its top right" {
-  expect path_through([Spot { x: 0.0, y: 0.0 }, Spot { x: 1.0, y: 1.0 }]) == "M40 136L426 8"
+  expect short_plot.path([Spot { x: 0.0, y: 0.0 }, Spot { x: 1.0, y: 1.0 }]) == "M40 136L426 8"
 }

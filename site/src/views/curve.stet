@@ -1,6 +1,6 @@
 // A line through observed shares, over a band that shows how sure they are.
 import ../rules/curves { Estimate }
-import ./chart { Scale, Spot, path_through, pixel_x, pixel_y }
+import ./chart { Scale, Spot, short_plot }
 
 // `estimate` is none where there were no checkouts. The line has a gap there, and doesn't fall
 // to 0.
@@ -18,8 +18,8 @@ pub view Curve(points: [Point], scale: Scale, tone: Literal) {
       spot = @placed[i] else continue
       <circle
         class={point.tone}
-        cx={pixel_x(spot.x)}
-        cy={pixel_y(spot.y)}
+        cx={short_plot.x(spot.x)}
+        cy={short_plot.y(spot.y)}
         r="3.5"
         data-tip={point.tip}
       />
@@ -50,10 +50,10 @@ fn runs(placed: [Placed?]) -> List<List<Placed>> {
 }
 
 fn line_through(placed: [Placed?]) -> Text {
-  runs(placed).map(run => path_through(run.map(it => Spot { x: it.x, y: it.y }))).join("")
+  runs(placed).map(run => short_plot.path(run.map(it => Spot { x: it.x, y: it.y }))).join("")
 }
 
 fn band_around(run: [Placed]) -> Text {
   upper = run.map(it => Spot { x: it.x, y: it.high })
-  path_through(upper + run.reversed().map(it => Spot { x: it.x, y: it.low }))
+  short_plot.path(upper + run.reversed().map(it => Spot { x: it.x, y: it.low }))
 }

@@ -3,7 +3,7 @@ import ../dashboard
 import ../rules/curves { Move, age_bands, by_age, by_move, estimate, hours_a_band, reaction }
 import ../rules/tally { Tally }
 import ../rules/words { percent }
-import ./chart { Chart, Scale, Tick, scale_for }
+import ./chart { Chart, Scale, Tick, scale_for, short_plot }
 import ./curve { Curve, Ghost, Point }
 
 pub view AgePanel() {
@@ -24,6 +24,7 @@ pub view AgePanel() {
       </p>
     </hgroup>
     <Chart
+      plot={short_plot}
       label="The shares of checkouts where the fare rose and dropped, by the age of the quote"
       x_title="Age of the displayed quote"
       x_ticks={Scale { step: hours_a_band, steps: age_bands }.ticks(unit: " h")}
@@ -53,6 +54,7 @@ pub view ReactionPanel() {
       </p>
     </hgroup>
     <Chart
+      plot={short_plot}
       label="The share of checkouts that ended in a booking, by how the fare moved"
       x_title="How far the fare moved at checkout, in dollars"
       x_ticks={Move.all.map(move => Tick {

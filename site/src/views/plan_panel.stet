@@ -16,7 +16,7 @@ pub view PlanSection() {
     <hgroup>
       <h2>"Spend the price checks where they matter"</h2>
       <p>
-        "Every fare is reloaded once a day. Each check in the budget prices one route and date "
+        "Every fare is reloaded once a day, outside the budget. Each check prices one route and date "
         "again in between. A surprise is a checkout where the fare rose."
       </p>
     </hgroup>

@@ -47,7 +47,7 @@ test "a budget that's more than is useful isn't all spent" {
   tab.type("Most days out", "1")
   expect figures(tab)[2] == "46"
   expect tab.has_text(css(".budget-row"), "of 600. No fare is checked more than hourly")
-  expect tab.is_visible("More checks would avoid nothing more.")
+  expect tab.is_visible("Every fare here with rises is already refreshed hourly.")
 }
 
 test "the field and the slider set the same budget" {
@@ -77,12 +77,25 @@ test "the chart of returns passes through the plan and the even spread" {
   expect tab.texts(css(".returns .x-tick")).last() == "3,000"
   expect tab.texts(css(".returns .y-tick")).last() == "200"
 
-  // A budget of 600 is a fifth of the way along the plot, which is 386 units wide and 128 high.
+  // A budget of 600 is a fifth of the way along the plot, which is 386 units wide and 256 high.
   fares = plain_plan.spend(plain_plan.fares(invent(1), Route.all, 0, 59), 600)
-  planned = (136.0 - 128.0 * fares.sum(it => it.avoided()) / 200.0).round_to(1)
-  evenly = (136.0 - 128.0 * fares.sum(it => it.avoided_by(1)) / 200.0).round_to(1)
+  planned = (264.0 - 256.0 * fares.sum(it => it.avoided()) / 200.0).round_to(1)
+  evenly = (264.0 - 256.0 * fares.sum(it => it.avoided_by(1)) / 200.0).round_to(1)
+  ceiling = (264.0 - 256.0 * fares.sum(it => it.surprises) / 200.0).round_to(1)
+  expect tab.attribute(css(".returns .ceiling"), "d") == "M40 {ceiling}L426 {ceiling}"
   expect tab.attribute(css(".returns circle"), "cx") == "117.2"
   expect tab.attribute(css(".returns circle"), "cy") == "{planned}"
   expect (tab.attribute(css(".returns .best"), "d") else "").contains("L117.2 {planned}L")
   expect (tab.attribute(css(".returns .evenly"), "d") else "").contains("L117.2 {evenly}L")
+}
+
+test "a fare with no rises nearby gets no checks" {
+  tab = open_tab("/")
+  quiet = plain_plan.fares(invent(1), Route.all, 0, 59).first_where(it => it.surprises == 0.0)
+    else panic("every fare rose")
+  tab.click(quiet.route.city)
+  tab.type("Fewest days out", "{quiet.day}")
+  tab.type("Most days out", "{quiet.day}")
+  expect figures(tab) == ["0.0", "0.0", "0"]
+  expect tab.is_visible("No rises were seen here, so there's nothing to avoid.")
 }

@@ -60,7 +60,7 @@ pub view ReplayPanel() {
 
 view Comparison(title: Str, tone: Literal, before: Int, after: Int?, longest: Int) {
   <div class="comparison {tone}">
-    <b>"{title} at checkout"</b>
+    <b>"{title} in four weeks"</b>
     <Bar label="As it was" count={before} longest={longest}/>
     <Bar label="Replayed" count={after} longest={longest}/>
   </div>

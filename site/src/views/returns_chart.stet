@@ -3,9 +3,9 @@ import ../dashboard
 import ../planner
 import ../rules/risk { in_surprises }
 import ../rules/words { tenths }
-import ./chart { Chart, Spot, path_through, pixel_x, pixel_y, scale_for }
+import ./chart { Chart, Spot, scale_for, tall_plot }
 
-const samples = 40
+const samples = 50
 const another = 100
 
 // The chart runs to `usual_end` checks, or further if the plan does, or less if fewer are useful.
@@ -18,6 +18,7 @@ pub view ReturnsChart(usual_end: Size) {
   live planned = @budgets.map(budget => spot(budget, planner.ranking.avoided_with(budget)))
   live evenly = @budgets.map(budget => spot(budget, planner.ranking.avoided_evenly(budget, @fares)))
   live chosen = spot(@spent, planner.plan.avoided.sum())
+  live ceiling = @y_scale.place(planner.surprises_today)
   live gain = planner.ranking.avoided_with(@spent + another) - planner.plan.avoided.sum()
 
   fn spot(budget: Int, avoided: Int) -> Spot {
@@ -28,28 +29,36 @@ pub view ReturnsChart(usual_end: Size) {
     <hgroup>
       <h3>"Surprises avoided a day, by budget"</h3>
       <p class="finding">
-        if @gain == 0 {
-          "More checks would avoid nothing more."
+        if planner.ranking.checks.is_empty() {
+          "No rises were seen here, so there's nothing to avoid."
+        } else if @gain == 0 {
+          "Every fare here with rises is already refreshed hourly."
         } else {
           "Another {another} checks would avoid {tenths(in_surprises(@gain))} more a day."
         }
       </p>
     </hgroup>
     <Chart
+      plot={tall_plot}
       label="The surprises that each budget would avoid, under the plan and spread evenly"
       x_title="Price checks a day"
       x_ticks={@x_scale.ticks()}
       y_ticks={@y_scale.ticks()}
     >
-      <path class="lead" d={path_through(@planned + @evenly.reversed())}/>
-      <path class="evenly" d={path_through(@evenly)}/>
-      <path class="best" d={path_through(@planned)}/>
-      <path class="plumb" d={path_through([Spot { ..@chosen, y: 0.0 }, @chosen])}/>
-      <circle cx={pixel_x(@chosen.x)} cy={pixel_y(@chosen.y)} r="5"/>
+      <path
+        class="ceiling"
+        d={tall_plot.path([Spot { x: 0.0, y: @ceiling }, Spot { x: 1.0, y: @ceiling }])}
+      />
+      <path class="lead" d={tall_plot.path(@planned + @evenly.reversed())}/>
+      <path class="evenly" d={tall_plot.path(@evenly)}/>
+      <path class="best" d={tall_plot.path(@planned)}/>
+      <path class="plumb" d={tall_plot.path([Spot { ..@chosen, y: 0.0 }, @chosen])}/>
+      <circle cx={tall_plot.x(@chosen.x)} cy={tall_plot.y(@chosen.y)} r="5"/>
     </Chart>
     <p class="curve-key">
       <span class="planned"><i class="swatch"></i>"Worst fares first"</span>
       <span class="held"><i class="swatch"></i>"Spread evenly"</span>
+      <span class="rose"><i class="swatch"></i>"All surprises"</span>
     </p>
   </section>
 }

@@ -29,6 +29,6 @@ pub view Summary(total: Tally) {
 }
 
 fn moves(count: Int, cents: Int, direction: Str) -> Text {
-  if count == 0 { return "No checkouts" }
+  if count == 0 { return "0 checkouts" }
   "{count.with_noun("checkout", "checkouts")}, {direction} {dollars(cents / count)} on average"
 }
