@@ -1,4 +1,4 @@
-import test_tabs { BrowserTab, css, open_tab }
+import test_tabs { BrowserTab, css, open_tab, role, wait }
 import ../plain
 import ../rules/invent { invent }
 
@@ -76,4 +76,16 @@ test "the slider chooses days without a pointer, and follows a reset" {
   expect title(tab) == "All routes, 2–6 days out"
   tab.click("Show everything")
   expect (tab.value("Fewest days out"), tab.value("Most days out")) == ("0", "59")
+}
+
+test "a drag can start under a tooltip" {
+  tab = open_tab("/")
+  tab.point_at(map, x_of(tab, 20), 80.0)
+  wait(1s)
+  (tip, whole) = (tab.bounding_box(role(:tooltip)), tab.bounding_box(map))
+  tab.point_at(map, x_of(tab, 22), tip.y + tip.height / 2.0 - whole.y)
+  tab.pointer_down()
+  tab.point_at(map, x_of(tab, 30), 80.0)
+  tab.pointer_up()
+  expect title(tab) == "All routes, 22–30 days out"
 }

@@ -11,7 +11,10 @@
 .comparison b { grid-column: 1 / -1 }
 
 .track { height: 1.4rem; overflow: hidden; border-radius: 4px; background: var(--blank) }
-.track i { display: block; height: 100%; background: var(--paint); transition: width 0.5s ease-out }
+.track i { display: block; height: 100%; background: var(--paint) }
+
+/* Only the replayed bar is animated, since the other changes at every step of a brush. */
+.track:last-of-type i { transition: width 0.5s ease-out }
 
 .count { font-variant-numeric: tabular-nums; font-weight: 600; text-align: end }
 .verdict { margin: 0; padding: 0.7rem 0.9rem; border-radius: 8px; background: var(--selected) }
