@@ -20,6 +20,16 @@ test "the summary counts rises, drops and unknown quotes apart" {
     "{held.with_commas()} of {moves.size.with_commas()} checkouts",
     "of {searches.size.with_commas()} searches never reached checkout",
   ]
+
+  unknown = searches.size - moves.size
+  for (kind, count) in [
+    ("rose", rises.size),
+    ("dropped", drops.size),
+    ("held", held),
+    ("unknown", unknown),
+  ] {
+    expect tab.attribute(css(".split-bar .{kind}"), "style") == "flex-grow: {count};"
+  }
 }
 
 test "inventing new searches changes the figures" {

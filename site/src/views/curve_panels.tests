@@ -57,6 +57,10 @@ test "the reaction curve plots who booked, by how the fare moved" {
     (booked, size) = bookings(searches, least, most)
     plotted = percent_at(tab, ".reaction-panel", "circle:nth-of-type({i + 1})")
     expect plotted.is_near(100.0 * F64(booked) / F64(size), 0.05)
+    tip = tab.attribute(css(".reaction-panel circle:nth-of-type({i + 1})"), "data-tip") else ""
+    expect tip.ends_with(
+      ": {booked.with_commas()} of {size.with_commas()} booked ({plain.percent_of(booked, size)})"
+    )
   }
 
   (held, rose) = (bookings(searches, 0, 0), bookings(searches, 1, 999))
@@ -69,7 +73,11 @@ test "the curves for all the searches stay behind those in focus" {
   tab = open_tab("/")
   expect tab.count(css(".ghost-line")) == 0
   overall = tab.attribute(css(".reaction-panel .line"), "d")
+  overall_rises = tab.attribute(css(".age-panel .rose .line"), "d")
+
+  // Orlando's fares are calm, so the age chart keeps its scale.
   tab.click("Orlando")
+  expect tab.attribute(css(".age-panel .ghost-line"), "d") == overall_rises
   expect tab.count(css(".ghost-line")) == 2
   expect tab.attribute(css(".reaction-panel .ghost-line"), "d") == overall
   expect tab.attribute(css(".reaction-panel .line"), "d") != overall

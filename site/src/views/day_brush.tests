@@ -89,3 +89,13 @@ test "a drag can start under a tooltip" {
   tab.pointer_up()
   expect title(tab) == "All routes, 22–30 days out"
 }
+
+test "a second finger takes over, and the first no longer counts" {
+  tab = open_tab("/")
+  tab.finger_down(map, x_of(tab, 5), 80.0)
+  tab.finger_down(map, x_of(tab, 40), 80.0, finger: 2)
+  tab.finger_up()
+  expect title(tab) == "All routes, any day"
+  tab.finger_up(finger: 2)
+  expect title(tab) == "All routes, 40 days out"
+}

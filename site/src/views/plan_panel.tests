@@ -99,3 +99,13 @@ test "a fare with no rises nearby gets no checks" {
   expect figures(tab) == ["0.0", "0.0", "0"]
   expect tab.is_visible("No rises were seen here, so there's nothing to avoid.")
 }
+
+test "an even spread is over the fares in focus" {
+  tab = open_tab("/")
+  tab.click("London")
+  tab.type("Price checks a day", "150")
+
+  // Sixty fares get two checks each, and half of them get a third.
+  fares = plain_plan.fares(invent(1), [:london], 0, 59)
+  expect figures(tab)[1] == fares.sum(it => (it.avoided_by(2) + it.avoided_by(3)) / 2.0).to_fixed(1)
+}

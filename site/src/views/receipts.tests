@@ -1,4 +1,5 @@
 import test_tabs { BrowserTab, css, open_tab }
+import ../rules/invent { invent }
 
 with test_tabs
 
@@ -36,4 +37,18 @@ test "the receipts come from the focus, which may have none of a kind" {
   tab.type("Fewest days out", "58")
   tab.type("Most days out", "58")
   expect tab.texts(css("[data-example=real_rise] p")) == ["No search in focus is like this."]
+}
+
+test "a receipt tells one search's story" {
+  tab = open_tab("/")
+  for example in Example.all {
+    search = example.find(invent(1), 0) else panic("every kind is among all the searches")
+    card = "[data-example={example.name}]"
+    (hours, minutes) = (search.quote_age / 60, search.quote_age % 60)
+    expect tab.texts(css("{card} small"))
+      == ["{search.days_out} days out, quote {hours} h {minutes} min old"]
+    expect tab.texts(css("{card} dd"))[0] == "${search.quoted / 100}.00"
+    expect tab.texts(css("{card} footer span"))
+      == [if search.checkout?.is_booked == true { "Booked" } else { "Left" }]
+  }
 }

@@ -23,6 +23,8 @@ test "a replay counts the rises and drops that are left in focus" {
     after.count(it => it < 0),
   ]
   expect tab.texts(css(".replay .count")) == counts.map(count => count.with_commas())
+  expect tab.attribute(css(".comparison.rose .track:last-of-type i"), "style")
+    == "width: {100 * counts[1] / counts[0]}%;"
 
   (avoided, estimate) = (F64(counts[0] - counts[1]) / 28.0, fares.sum(it => it.avoided()))
   expect tab.is_visible(
