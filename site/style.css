@@ -8,12 +8,13 @@
   --paper: light-dark(#f4f3ef, #0d1220);
   --panel: light-dark(#fff, #161d30);
   --rule: light-dark(#e3e2dc, #2a334b);
-  --blank: light-dark(#f6f4ee, #1d2539);
+  --blank: light-dark(#f4f1ea, #232d46);
   --rose: light-dark(#cf3f16, #ff8656);
   --dropped: light-dark(#0a7c8c, #4cc6d6);
   --held: light-dark(#566380, #8f9dbd);
   --unknown: light-dark(#b4b7bf, #4b556e);
   --plan: light-dark(#3f4fc4, #98a4ff);
+  --secondary: light-dark(#ebedf4, #252f49);
 }
 
 html,
@@ -62,7 +63,7 @@ main {
 }
 
 .masthead h1 svg { color: #ffb454 }
-.masthead p { margin: 0; color: #b9c3dd }
+.masthead p { margin: 0.15rem 0 0; color: #b9c3dd }
 
 .masthead button {
   border: 1px solid #47557c;

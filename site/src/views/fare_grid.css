@@ -8,7 +8,7 @@
 
 /* Fading by color, with no opacity or transition, keeps 600 cells quick to paint while brushing. */
 .shade { background: color-mix(in srgb, var(--fill) var(--strength, 100%), var(--panel)) }
-.faded { --strength: 30% }
+.faded { --strength: 38% }
 
 .shade:not([data-shade]) {
   background: repeating-linear-gradient(135deg, var(--unknown) 0 1px, transparent 1px 4px);

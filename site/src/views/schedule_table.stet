@@ -49,6 +49,7 @@ pub view ScheduleTable() {
     <data_table.Table
       table={@table}
       label="Refresh schedule"
+      cards={false}
       empty="No checks are planned. Raise the budget, or choose fares that have risen."
     >
       view cell(row, field) {
