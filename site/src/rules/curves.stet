@@ -45,14 +45,14 @@ pub fn by_move(searches: [Search]) -> List<Tally> {
 pub data Estimate { share: F64, low: F64, high: F64 }
 
 // This is Wilson's 95% interval, which stays honest for a handful of checkouts.
-pub fn estimate(count: Int, out_of: Int) -> Estimate? {
-  claim (result is none) == (out_of == 0)
+pub fn estimate(counted: Tally, count: Int) -> Estimate? {
+  claim identical(result?.share, counted.share(count))
 
-  if out_of == 0 { return none }
-  (hits, trials, z) = (F64(count), F64(out_of), 1.96)
+  share = try counted.share(count)
+  (hits, trials, z) = (F64(count), F64(counted.checkouts()), 1.96)
   middle = (hits + z * z / 2.0) / (trials + z * z)
   reach = z * (hits * (trials - hits) / trials + z * z / 4.0).sqrt() / (trials + z * z)
-  Estimate { share: hits / trials, low: max(middle - reach, 0.0), high: min(middle + reach, 1.0) }
+  Estimate { share, low: max(middle - reach, 0.0), high: min(middle + reach, 1.0) }
 }
 
 // The tallies of the checkouts where the fare held, and of those where it rose.

@@ -97,11 +97,33 @@ pub fn Tally.searches(self) -> Int { @checkouts() + @unknown }
 // A share of the checkouts, which is unknown if there were none. It's never a share of all the
 // searches, since that would treat an unknown quote as a good one.
 pub fn Tally.share(self, count: Int) -> F64? {
-  claim (result is none) == (@checkouts() == 0)
+  claim (result is none) == (@rises + @drops + @held == 0)
+  claim if result is some(share) { identical(share, F64(count) / F64(@rises + @drops + @held)) }
 
   if @checkouts() == 0 { return none }
   F64(count) / F64(@checkouts())
 }
 
-pub fn Tally.rise_share(self) -> F64? { @share(@rises) }
-pub fn Tally.booked_share(self) -> F64? { @share(@booked) }
+pub fn Tally.rise_share(self) -> F64? {
+  claim identical(result, @share(@rises))
+
+  @share(@rises)
+}
+
+pub fn Tally.booked_share(self) -> F64? {
+  claim identical(result, @share(@booked))
+
+  @share(@booked)
+}
+
+// The share of rises in whole percent, rounded down, so that it's exact at the edge of a shade.
+pub fn Tally.rise_percent(self) -> Int? {
+  spec checkouts = @rises + @drops + @held
+  claim (result is none) == (checkouts == 0)
+  claim if result is some(percent) and @rises >= 0 and checkouts > 0 {
+    percent * checkouts <= 100 * @rises < (percent + 1) * checkouts
+  }
+
+  if @checkouts() == 0 { return none }
+  100 * @rises / @checkouts()
+}

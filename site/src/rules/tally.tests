@@ -15,6 +15,13 @@ test "with no checkouts the share is unknown, and not zero" {
   expect tally([left(), left()]).rise_share() is none
 }
 
+test "a whole percent is rounded down, and is out of the checkouts alone" {
+  expect Tally { rises: 3, drops: 50, held: 47, unknown: 900 }.rise_percent() == 3
+  expect Tally { rises: 3, drops: 50, held: 48 }.rise_percent() == 2
+  expect Tally { held: 1 }.rise_percent() == 0
+  expect Tally { unknown: 5 }.rise_percent() is none
+}
+
 test "groups hold their own searches" {
   searches = [
     moved(5, days_out: 0),

@@ -85,7 +85,7 @@ fn age_points(bands: [Tally], verb: Literal, count_of: fn(Tally) -> Int) -> List
     (count, checkouts) = (count_of(bands[i]), bands[i].checkouts())
     age = "{i * hours_a_band}–{(i + 1) * hours_a_band} hours old"
     Point {
-      estimate: estimate(count, checkouts),
+      estimate: estimate(bands[i], count),
       tone: verb,
       tip: "{age}: {count.with_commas()} of {checkouts.with_commas()} {verb} ({percent(bands[i].share(count))})",
     }
@@ -96,7 +96,7 @@ fn move_points(moves: [Tally]) -> List<Point> {
   Move.all.map(move => {
     group = moves[Int(move)]
     Point {
-      estimate: estimate(group.booked, group.checkouts()),
+      estimate: estimate(group, group.booked),
       tone: if group.rises > 0 { "rose" } else if group.drops > 0 { "dropped" } else { "held" },
       tip: "The fare {move.phrase}: {group.booked.with_commas()} of {group.checkouts().with_commas()} booked ({percent(group.booked_share())})",
     }

@@ -100,12 +100,10 @@ view RisesByDay() {
 fn cell_for(counted: Survey, fare: FareId) -> Cell {
   pool = counted.pooled(fare)
   place = "{route_of(fare).city}, {day_span(pool_around(day_of(fare)))}"
-  if pool.checkouts() == 0 {
-    return Cell { shade: none, tip: "{place}: no checkouts, so unknown" }
-  }
-
+  rose = pool.rise_percent()
+    else return Cell { shade: none, tip: "{place}: no checkouts, so unknown" }
   Cell {
-    shade: shade_of(100 * pool.rises / pool.checkouts(), percent_steps),
+    shade: shade_of(rose, percent_steps),
     tip: "{place}: {pool.rises} of {pool.checkouts().with_noun("checkout", "checkouts")} met a rise",
   }
 }
