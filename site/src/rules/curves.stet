@@ -1,11 +1,16 @@
 // The tallies behind the two curves: one by the age of the quote, and one by how the fare moved.
 import ./search { Search }
-import ./tally { Tally, combine, tally_groups }
+import ./tally { Tally, combine, parts_describe_the_whole, same_searches, tally_groups }
 
 pub const hours_a_band = 3
 pub const age_bands = 24 / hours_a_band
 
 pub fn by_age(searches: [Search]) -> List<Tally> {
+  claim result.size == 8
+  claim every band, counted in result {
+    counted.describes(searches, it => 180 * band <= it.quote_age < 180 * (band + 1))
+  }
+
   tally_groups(searches, age_bands, search => search.quote_age / (60 * hours_a_band))
 }
 
@@ -36,8 +41,15 @@ fn move_for(cents: Int) -> Move {
   }
 }
 
+spec fn move_index(search: Search) -> Int {
+  if search.fare_change() is some(cents) { Int(move_for(cents)) } else { -1 }
+}
+
 // A quote that never reached checkout has no move, so it's in none of these.
 pub fn by_move(searches: [Search]) -> List<Tally> {
+  claim result.size == Move.all.size
+  claim every i, counted in result { counted.describes(searches, it => move_index(it) == i) }
+
   tally_groups(searches, Move.all.size, search => Int(move_for(try search.fare_change())))
 }
 
@@ -60,4 +72,27 @@ pub data Reaction { held: Tally, rose: Tally }
 
 pub fn reaction(moves: [Tally]) -> Reaction {
   Reaction { held: moves[Int(Move.no_move)], rose: combine(moves[Int(Move.slight_rise)..]) }
+}
+
+// Drops and unknown quotes are on neither side of the reaction.
+pub proof fn reaction_sets_held_against_rose(searches: [Search], moves: [Tally], sides: Reaction) {
+  require by_move(searches) returns _ and moves == by_move(searches)
+  require reaction(moves) returns _ and sides == reaction(moves)
+  claim sides.held.describes(searches, it => it.outcome() == :held)
+  claim sides.rose.describes(searches, it => it.outcome() == :rose)
+
+  first = Int(Move.slight_rise)
+  same_searches(
+    sides.held,
+    searches,
+    it => move_index(it) == Int(Move.no_move),
+    it => it.outcome() == :held,
+  )
+  parts_describe_the_whole(sides.rose, moves[first..], searches, it => move_index(it) - first)
+  same_searches(
+    sides.rose,
+    searches,
+    it => 0 <= move_index(it) - first < Move.all.size - first,
+    it => it.outcome() == :rose,
+  )
 }

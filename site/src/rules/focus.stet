@@ -17,7 +17,18 @@ pub fn Focus.has_route(self, route: Route) -> Bool { @picked.is_empty() or @pick
 
 pub fn Focus.has(self, route: Route, day: Int) -> Bool { @days.has(day) and @has_route(route) }
 
-pub fn Focus.routes(self) -> List<Route> { Route.all.filter(route => @has_route(route)) }
+pub fn Focus.routes(self) -> List<Route> {
+  claim every route: Route {
+    result.has(route) == (@picked.is_empty() or @picked.has(route))
+  }
+
+  // No route is listed twice, even if it was picked twice.
+  claim every later in 0..result.size {
+    every earlier in 0..later { result[earlier] != result[later] }
+  }
+
+  Route.all.filter(route => @has_route(route))
+}
 
 pub fn Focus.fares(self) -> List<FareId> {
   @routes().flat_map(route => List.filled_by(@days.size(), i => fare_id(route, @days.first + i)))

@@ -2,32 +2,90 @@
 import ./focus { Days, Focus }
 import ./network { DaysOut, FareId, Route, day_of, fare_count, fare_id, last_day, route_of }
 import ./search { Search }
-import ./tally { Tally, combine, tally_groups }
+import ./tally { Tally, combine, parts_describe_the_whole, same_searches, tally_groups }
 
-pub type Survey { by_fare: List<Tally> } where by_fare.size == fare_count
+// `searches` isn't stored. It lets a claim say which searches a tally has to describe.
+pub type Survey { by_fare: List<Tally>, pub readonly searches: ProofOnly<List<Search>> }
+  where by_fare.size == fare_count
+  claim every fare in 0..fare_count {
+    @by_fare[fare].describes(@searches, it => fare_id(it.route, it.days_out) == fare)
+  }
 
 pub fn Survey.new(searches: [Search]) -> Survey {
-  Survey { by_fare: tally_groups(searches, fare_count, it => fare_id(it.route, it.days_out)) }
+  claim result.searches == searches
+
+  Survey {
+    by_fare: tally_groups(searches, fare_count, it => fare_id(it.route, it.days_out)),
+    searches: proof_only(searches),
+  }
 }
 
 pub fn Survey.over(self, route: Route, days: Days) -> Tally {
-  combine(@by_fare[fare_id(route, days.first)..fare_id(route, days.last) + 1])
+  claim result.describes(
+    @searches,
+    it => it.route == route and days.first <= it.days_out <= days.last,
+  )
+
+  first = fare_id(route, days.first)
+  parts = @by_fare[first..fare_id(route, days.last) + 1]
+  total = combine(parts)
+  proof parts_describe_the_whole(
+    total,
+    parts,
+    @searches,
+    it => fare_id(it.route, it.days_out) - first,
+  )
+  total
 }
 
 // Counts one day over all the routes that are in focus, whichever days are.
 pub fn Survey.on_day(self, focus: Focus, day: DaysOut) -> Tally {
-  combine(focus.routes().map(route => @by_fare[fare_id(route, day)]))
+  claim result.describes(@searches, it => it.days_out == day and focus.has_route(it.route))
+
+  routes = focus.routes()
+  parts = routes.map(route => @by_fare[fare_id(route, day)])
+  total = combine(parts)
+  prove every i, route in routes {
+    parts[i].describes(@searches, it => place_among(routes, day, it) == i)
+  } by {
+    same_searches(
+      parts[i],
+      @searches,
+      it => fare_id(it.route, it.days_out) == fare_id(route, day),
+      it => place_among(routes, day, it) == i,
+    )
+  }
+
+  proof parts_describe_the_whole(total, parts, @searches, it => place_among(routes, day, it))
+  proof same_searches(
+    total,
+    @searches,
+    it => 0 <= place_among(routes, day, it) < parts.size,
+    it => it.days_out == day and focus.has_route(it.route),
+  )
+  total
+}
+
+spec fn place_among(routes: [Route], day: DaysOut, search: Search) -> Int {
+  if search.days_out == day { routes.find(search.route) else -1 } else { -1 }
 }
 
 // One fare has too few checkouts to judge it by, so it's pooled with the days around it. The pool
 // is wider far from departure, where searches are scarce and one day is much like the next.
 pub fn pool_around(day: DaysOut) -> Days {
   claim result.has(day)
+  claim day - 4 <= result.first and result.last <= day + 4
 
   reach = 1 + day / 15
   Days { first: max(day - reach, 0), last: min(day + reach, last_day) }
 }
 
+pub spec fn is_pooled_with(search: Search, fare: FareId) -> Bool {
+  search.route == route_of(fare) and pool_around(day_of(fare)).has(search.days_out)
+}
+
 pub fn Survey.pooled(self, fare: FareId) -> Tally {
+  claim result.describes(@searches, it => is_pooled_with(it, fare))
+
   @over(route_of(fare), pool_around(day_of(fare)))
 }

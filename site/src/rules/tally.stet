@@ -1,6 +1,8 @@
 // Counting searches by their outcome. Every figure on the page starts from a Tally.
 import ./search { Search }
 
+part proofs/tally
+
 // Rises and drops are kept in separate fields, and there is no net figure to show.
 pub data Tally {
   rises: Int = 0,
@@ -79,7 +81,20 @@ pub fn tally_groups(
   groups
 }
 
+// Each field is the sum of that field alone, so none can be offset by another.
+pub spec fn Tally.adds_up(self, parts: [Tally]) -> Bool {
+  @rises == parts.sum(part => part.rises)
+    and @drops == parts.sum(part => part.drops)
+    and @held == parts.sum(part => part.held)
+    and @unknown == parts.sum(part => part.unknown)
+    and @booked == parts.sum(part => part.booked)
+    and @cents_up == parts.sum(part => part.cents_up)
+    and @cents_down == parts.sum(part => part.cents_down)
+}
+
 pub fn combine(parts: [Tally]) -> Tally {
+  claim result.adds_up(parts)
+
   Tally {
     rises: parts.sum(part => part.rises),
     drops: parts.sum(part => part.drops),
