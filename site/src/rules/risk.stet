@@ -4,7 +4,8 @@
 // pace, and that shoppers arrive evenly between two refreshes.
 import ./invent { days_logged }
 import ./network { FareId, day_of, fare_count }
-import ./survey { Survey, pool_around }
+import ./search { Search }
+import ./survey { Survey, is_pooled_with, pool_around }
 
 // With the daily reload, this many checks refresh a fare every hour.
 pub const most_checks = 23
@@ -23,7 +24,28 @@ pub fn Risk.new(rises: Int, checkouts: Int, fares_pooled: Int) -> Risk {
   }
 }
 
+// All that a fare's risk may depend on is the rises and the checkouts in its pool.
+pub spec fn pooled_rises(searches: [Search], fare: FareId) -> Int {
+  searches.count(it => is_pooled_with(it, fare) and it.outcome() == :rose)
+}
+
+pub spec fn pooled_checkouts(searches: [Search], fare: FareId) -> Int {
+  searches.count(it => is_pooled_with(it, fare) and it.checkout is not none)
+}
+
 pub fn risks(counted: Survey) -> List<Risk> {
+  claim result.size == fare_count
+  claim every fare in 0..fare_count {
+    identical(
+      result[fare],
+      Risk(
+        pooled_rises(counted.searches, fare),
+        pooled_checkouts(counted.searches, fare),
+        pool_around(day_of(fare)).size(),
+      ),
+    )
+  }
+
   List.filled_by(fare_count, fare => {
     pool = counted.pooled(fare)
     Risk(pool.rises, pool.checkouts(), pool_around(day_of(fare)).size())
@@ -71,4 +93,40 @@ pub fn useful_checks(by_fare: [Risk]) -> List<Check> {
   }
 
   checks
+}
+
+// However many shoppers leave before checkout, and wherever they do, every risk stays as it was.
+pub proof fn unknown_quotes_change_no_risk(a: Survey, b: Survey) {
+  require a.searches.filter(it => it.checkout is not none)
+    == b.searches.filter(it => it.checkout is not none)
+  claim identical(risks(a), risks(b))
+
+  prove every fare in 0..fare_count {
+    pooled_rises(a.searches, fare) == pooled_rises(b.searches, fare)
+      and pooled_checkouts(a.searches, fare) == pooled_checkouts(b.searches, fare)
+  } by {
+    only_checkouts_are_pooled(a.searches, fare)
+    only_checkouts_are_pooled(b.searches, fare)
+  }
+}
+
+proof fn only_checkouts_are_pooled(searches: [Search], fare: FareId) {
+  spec checkouts = searches.filter(it => it.checkout is not none)
+  claim pooled_rises(searches, fare) == pooled_rises(checkouts, fare)
+  claim pooled_checkouts(searches, fare) == pooled_checkouts(checkouts, fare)
+}
+
+// A drop of any size leaves every risk as a held fare would. So does any change of bags, seats or
+// currency, since that changes no outcome.
+pub proof fn only_rises_change_a_risk(a: Survey, b: Survey) {
+  require a.searches.size == b.searches.size
+  require every i, search in a.searches { rises_alike(search, b.searches[i]) }
+  claim identical(risks(a), risks(b))
+}
+
+spec fn rises_alike(a: Search, b: Search) -> Bool {
+  a.route == b.route
+    and a.days_out == b.days_out
+    and (a.checkout is none) == (b.checkout is none)
+    and (a.outcome() == :rose) == (b.outcome() == :rose)
 }

@@ -7,6 +7,7 @@ import ./tally { Tally, combine, parts_describe_the_whole, same_searches, tally_
 // `searches` isn't stored. It lets a claim say which searches a tally has to describe.
 pub type Survey { by_fare: List<Tally>, pub readonly searches: ProofOnly<List<Search>> }
   where by_fare.size == fare_count
+  claim @searches.size <= Int.max_value()
   claim every fare in 0..fare_count {
     @by_fare[fare].describes(@searches, it => fare_id(it.route, it.days_out) == fare)
   }
