@@ -1,15 +1,17 @@
 // Dividing a daily budget of price checks. One check prices one fare again.
 import ./focus { Focus }
 import ./network { day_of, fare_count, minutes_a_day, route_of }
-import ./risk { Check, most_checks }
+import ./risk { Check, most_checks, stays_hourly }
 
 // The checks that could be made, with the most useful first.
 pub type Ranking { pub readonly checks: List<Check> }
   claim every later in 0..@checks.size {
     every earlier in 0..later { @checks[earlier].worth >= @checks[later].worth }
   }
+  claim stays_hourly(@checks)
 
 pub fn Ranking.new(checks: [Check]) -> Ranking {
+  proved require stays_hourly(checks)
   claim is_permutation(result.checks, checks)
 
   Ranking { checks: checks.sorted_by(check => -check.worth) }
@@ -55,6 +57,7 @@ pub type Plan {
 }
   claim @checks.size == fare_count and @avoided.size == fare_count
   claim @checks.sum() <= @budget
+  claim every checks in @checks { checks <= most_checks }
 
 pub fn Plan.new(ranking: Ranking, budget: Size) -> Plan {
   claim result.budget == budget
@@ -63,6 +66,12 @@ pub fn Plan.new(ranking: Ranking, budget: Size) -> Plan {
   claim result.checks.sum() == min(budget, ranking.checks.size)
   claim every fare in 0..fare_count {
     result.checks[fare] == ranking.best(budget).count(check => check.fare == fare)
+  }
+
+  // A fare is credited with what its own checks avoid.
+  claim every fare in 0..fare_count {
+    result.avoided[fare]
+      == ranking.best(budget).sum(check => if check.fare == fare { check.worth } else { 0 })
   }
 
   claim result.avoided.sum() == ranking.avoided_with(budget)
@@ -81,6 +90,12 @@ pub fn Plan.intervals(self) -> List<Int> {
   // Someone who follows these intervals all day stays within the budget.
   claim result.sum(minutes => checks_made(minutes)) <= @budget
 
+  claim result.size == fare_count
+  claim every fare, minutes in result { spaces_evenly(minutes, @checks[fare]) }
+
+  // No fare is refreshed more than hourly, or less than daily.
+  claim every minutes in result { 60 <= minutes <= 24 * 60 }
+
   @checks.map(checks => interval_for(checks))
 }
 
@@ -88,11 +103,17 @@ pub fn Plan.intervals(self) -> List<Int> {
 // check. The one that would fall on the next reload isn't needed.
 pub spec fn checks_made(minutes: Int) -> Int { (minutes_a_day - 1) / max(minutes, 1) }
 
+// The interval makes just this many checks, and is less than a minute longer than the even spacing
+// that the estimate assumes.
+pub spec fn spaces_evenly(minutes: Int, checks: Int) -> Bool {
+  checks_made(minutes) == checks and (minutes - 1) * (checks + 1) < minutes_a_day
+}
+
 // This rounds up, because a shorter interval would take one more check than was paid for.
 pub fn interval_for(checks: Size) -> Int {
   claim 1 <= result <= minutes_a_day
   claim checks_made(result) <= checks
-  claim if checks <= most_checks { checks_made(result) == checks }
+  claim if checks <= most_checks { spaces_evenly(result, checks) and result >= 60 }
 
   minutes_a_day.ceil_div(checks + 1)
 }

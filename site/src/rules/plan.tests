@@ -60,3 +60,23 @@ test "no other way of dividing a budget among three fares avoids more" (
   avoided = in_surprises(Plan(Ranking(useful_checks(fares)), budget).avoided.sum())
   expect avoided.is_near(fares.sum(risk => risk.surprises) - least_left, 0.00001)
 }
+
+// A fare's checks are ranked one by one, so this would fail if a later one could be bought first.
+test "each fare is credited with what its interval avoids, and is refreshed at most hourly" (
+  counts: List<(u8, u8)>,
+  budget: u8,
+) {
+  fares =
+    counts.first_items(fare_count).map(((rises, others)) => Risk(rises, Int(rises) + others, 3))
+  plan = Plan(Ranking(useful_checks(fares)), budget)
+  intervals = plan.intervals()
+  for fare, risk in fares {
+    var made = 0
+    while (made + 1) * intervals[fare] < 24 * 60 { made += 1 }
+    expect intervals[fare] >= 60
+
+    // Each of up to 23 checks is rounded to the nearest millionth.
+    expect in_surprises(plan.avoided[fare])
+      .is_near(risk.surprises - risk.surprises_with(made), 0.000012)
+  }
+}

@@ -80,12 +80,28 @@ pub fn in_surprises(millionths: Int) -> F64 { F64(millionths) / 1_000_000.0 }
 // A check that could be made every day. `nth` is 1 for its fare's first check.
 pub data Check { fare: FareId, nth: Int, worth: Worth }
 
+// Even if all of these checks were made, no fare would be refreshed more than hourly.
+pub spec fn stays_hourly(checks: [Check]) -> Bool {
+  every fare in 0..fare_count { checks.count(check => check.fare == fare) <= most_checks }
+}
+
 // Every check that would avoid anything. A fare's later checks are worth less than its earlier
 // ones.
 pub fn useful_checks(by_fare: [Risk]) -> List<Check> {
+  claim stays_hourly(result)
+
   var checks = List<Check>()
   for fare, risk in by_fare {
-    for nth in 1..=most_checks {
+    invariant every other in 0..fare_count {
+      checks.count(check => check.fare == other) <= if other < fare { most_checks } else { 0 }
+    }
+
+    for nth in 1..most_checks + 1 {
+      invariant every other in 0..fare_count {
+        checks.count(check => check.fare == other)
+          <= if other < fare { most_checks } else if other == fare { nth - 1 } else { 0 }
+      }
+
       avoided = risk.surprises_with(nth - 1) - risk.surprises_with(nth)
       worth = (avoided * 1_000_000.0).round().to_int() else panic("an estimate is finite")
       if worth > 0 { checks.push(Check { fare, nth, worth }) }
