@@ -2,8 +2,8 @@
 // line.
 import csv
 import ./focus { Days }
-import ./network { Route, day_of, fare_count, route_of }
-import ./plan { Plan, checks_made, interval_for }
+import ./network { FareId, Route, day_of, fare_count, fare_id, route_of }
+import ./plan { Plan, checks_made, interval_for, spaces_evenly }
 import ./risk { in_surprises }
 
 // `checks` and `avoided` are for a day, over all of the line's fares.
@@ -12,13 +12,41 @@ pub data Line { route: Route, days: Days, minutes: Int, checks: Int, avoided: In
 // The line's checks are enough to refresh each of its fares at its interval.
 spec fn Line.is_paid_for(self) -> Bool { @days.size() * checks_made(@minutes) <= @checks }
 
+// Whether someone who reads this line would take it to be about this fare.
+spec fn Line.names(self, fare: FareId) -> Bool {
+  @route == route_of(fare) and @days.first <= day_of(fare) <= @days.last
+}
+
+// The line gives each of its fares the plan's interval, and its figures are theirs added up.
+spec fn Line.follows(self, plan: Plan) -> Bool {
+  (from, to) = (fare_id(@route, @days.first), fare_id(@route, @days.last) + 1)
+  (every fare in from..to { spaces_evenly(@minutes, plan.checks[fare]) })
+    and @checks == plan.checks[from..to].sum()
+    and @avoided == plan.avoided[from..to].sum()
+}
+
 pub fn schedule(plan: Plan) -> List<Line> {
   claim result.sum(line => line.checks) == plan.checks.sum()
   claim every line in result { line.is_paid_for() }
   claim result.sum(line => line.checks) <= plan.budget
+  claim every line in result { line.follows(plan) }
+
+  // A fare that has checks is in exactly one line, and any other is in none.
+  claim every fare in 0..fare_count {
+    result.count(line => line.names(fare)) == if plan.checks[fare] > 0 { 1 } else { 0 }
+  }
+
+  // No line asks for a refresh more than hourly.
+  claim every line in result { line.minutes >= 60 }
 
   var lines = List<Line>()
   for fare in 0..fare_count {
+    invariant every line in lines { line.follows(plan) }
+    invariant every other in 0..fare_count {
+      lines.count(line => line.names(other))
+        == if other < fare and plan.checks[other] > 0 { 1 } else { 0 }
+    }
+
     checks = plan.checks[fare]
     if checks == 0 { continue }
 

@@ -18,3 +18,23 @@ test "days share a line only if they're neighbors on one route, with one interva
 }
 
 test "a plan with no checks has no lines" { expect schedule(plan_for([])).is_empty() }
+
+// These fares are on each side of the step from the first route to the second.
+type NearbyFare = Int where 56 <= it <= 63
+
+test "the CSV gives each fare its own interval, once" (fares: List<NearbyFare>) {
+  plan = plan_for(fares.first_items(23).map(fare => Int(fare)))
+  var minutes = List.filled(120, 1440)
+  for row in to_csv(schedule(plan)).lines()[1..] {
+    cells = row.split(',').list()
+    route = ["BOS-LGA", "BOS-DCA"].find(cells[0]) else panic("not a route")
+    [first, last, interval, checks] =
+      cells[1..5].filter_map(cell => cell.to_int()) else panic("not numbers")
+    (from, to) = (60 * route + first, 60 * route + last + 1)
+    expect minutes[from..to].all(it => it == 1440)
+    expect checks == plan.checks[from..to].sum()
+    minutes[from..to].fill(interval)
+  }
+
+  expect minutes == plan.intervals()[..120]
+}
