@@ -8,8 +8,30 @@ test "a fraction is never rounded up" {
   expect read_budget("0.5") == :rounded_down(0)
 }
 
+type Whole = Int where 0 <= it <= 1_000_000_000
+
+test "any fraction is accepted, and buys nothing more" (whole: Whole, fraction: u32, zeros: u8) {
+  expected = if fraction == 0 { Budget.exact(whole) } else { Budget.rounded_down(whole) }
+  expect read_budget(" {whole.with_commas()}.{"0".repeat(zeros)}{fraction} ") == expected
+  expect read_budget("{whole}.99999999999999999999").checks() == whole
+}
+
 test "anything else buys nothing" {
-  text = each("", "lots", "-3", "-0.5", "12,5", "1.5e3", "1.2.3", "99999999999999999999")
+  text = each(
+    "",
+    "lots",
+    "-3",
+    "-0.5",
+    "12,5",
+    "1.5e3",
+    "1.2.3",
+    "99999999999999999999",
+    "1,000,000,001",
+    "1 200",
+    "1,20",
+    ",200",
+    "1.200,5",
+  )
   expect read_budget(text) == :unreadable
   expect read_budget(text).checks() == 0
 }
