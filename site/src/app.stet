@@ -5,12 +5,15 @@ import ./dashboard
 import ./planner
 import ./rules/focus { Focus }
 import ./rules/words { focus_title, tenths }
+import ./search_log { Inventor, SearchLog }
 import ./views/curve_panels { AgePanel, ReactionPanel }
 import ./views/method { Method }
 import ./views/plan_panel { PlanSection }
 import ./views/receipts { Receipts }
 import ./views/stale_map { StaleMap }
 import ./views/summary { Summary }
+
+with SearchLog = Inventor {}
 
 view Page() {
   <div class="page" on.keydown.escape={dashboard.cancel_drag()}>

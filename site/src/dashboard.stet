@@ -1,10 +1,10 @@
 // The page's state: which searches were invented, and which of them are in focus.
 import ./rules/brush { Drag }
 import ./rules/focus { Days, Focus }
-import ./rules/invent { invent }
 import ./rules/network { DaysOut, Route }
 import ./rules/survey { Survey }
 import ./rules/tally { tally }
+import ./search_log { SearchLog }
 
 pub var seed = 1
 pub var focus = Focus {}
@@ -13,7 +13,7 @@ pub var focus = Focus {}
 var brushing: (Int, Drag)? = none
 
 pub live is_brushing = @brushing is not none
-pub live searches = invent(@seed)
+pub live searches = SearchLog.searches(@seed)
 pub live survey = Survey(@searches)
 pub live focused = @focus.select(@searches)
 pub live total = tally(@focused)

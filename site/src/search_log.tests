@@ -1,0 +1,84 @@
+// The page, shown searches that are written by hand. The invented ones give every fare checkouts.
+import test_tabs { BrowserTab, css, open_tab }
+import ./rules/network { Route }
+import ./rules/samples { left, moved }
+import ./rules/search { Checkout }
+
+data GivenSearches { all: List<Search> }
+
+GivenSearches is SearchLog {
+  fn searches(self, _seed: Int) -> List<Search> { @all }
+}
+
+// Everyone searched 10 days out. Nobody checked out for London, and Miami's fare held for a shopper
+// who paid for extras. Denver's rose once, dropped once by more, held twice, and lost 96 shoppers.
+fn sparse() -> GivenSearches {
+  loaded = Checkout { final_price: 25_700, bags: 3500, seats: 1800, exchange: 400 }
+  GivenSearches {
+    all: [left(), left(), left(), Search { ..left(route: :miami), checkout: loaded }]
+      + [30, -80, 0, 0].map(dollars => moved(dollars, route: :denver))
+      + List.filled(96, left(route: :denver)),
+  }
+}
+
+with test_tabs
+
+// A cell's shade and its tip.
+fn cell(tab: BrowserTab, map: Str, route: Route, day: Int) -> (Text?, Text?) {
+  target = css("{map} .fare-grid i:nth-child({Int(route) * 60 + day + 1})")
+  (tab.attribute(target, "data-shade"), tab.attribute(target, "data-tip"))
+}
+
+test "a cell with no checkouts is unknown, and not one where the fare held"
+    with SearchLog = sparse() {
+  tab = open_tab("/")
+  expect cell(tab, ".stale-map", :london, 10)
+    == (none, "London, 9–11 days out: no checkouts, so unknown")
+  expect cell(tab, ".stale-map", :miami, 10)
+    == ("0", "Miami, 9–11 days out: 0 of 1 checkout met a rise")
+  expect cell(tab, ".stale-map", :denver, 11)
+    == ("4", "Denver, 10–12 days out: 1 of 4 checkouts met a rise")
+  expect cell(tab, ".stale-map", :denver, 12)
+    == (none, "Denver, 11–13 days out: no checkouts, so unknown")
+  expect tab.count(css(".stale-map .fare-grid [data-shade]")) == 6
+  expect tab.texts(css(".route-share"))
+    == List<Text>.filled(4, "unknown") + ["0.0%", "25.0%"] + List<Text>.filled(4, "unknown")
+}
+
+test "a focus with no checkouts has no shares and no points" with SearchLog = sparse() {
+  tab = open_tab("/")
+  expect tab.texts(css(".summary .figure")) == ["20.0%", "20.0%", "60.0%", "99"]
+  expect (tab.count(css(".age-panel circle")), tab.count(css(".reaction-panel circle"))) == (2, 3)
+
+  tab.click("London")
+  expect tab.texts(css(".summary .figure")) == ["unknown", "unknown", "unknown", "3"]
+  expect tab.texts(css(".summary .detail"))
+    == ["0 checkouts", "0 checkouts", "0 of 0 checkouts", "of 3 searches never reached checkout"]
+  expect tab.texts(css(".curves .finding")) == [
+    "Share of checkouts that met a rise: unknown in a quote's first 3 hours, and unknown in its last 3.",
+    "Share who booked: unknown when the fare held, and unknown when it rose.",
+  ]
+  expect tab.count(css(".curves circle")) == 0
+  expect tab.texts(css(".stamp")) == ["Unknown"]
+}
+
+test "only the fare that rose gets checks, though it dropped by more" with SearchLog = sparse() {
+  tab = open_tab("/")
+  tab.type("Price checks a day", "1,000,000,000")
+  expect tab.texts(css(".route-checks")) == ["0", "0", "0", "0", "0", "69", "0", "0", "0", "0"]
+  expect tab.texts(css(".schedule tbody td")) == ["Denver", "9–11 days out", "1 h", "69", "0.03"]
+  expect cell(tab, ".plan-map", :london, 10) == ("0", "London, 10 days out: only the daily reload")
+}
+
+test "with no searches at all, every part of the page is still drawn"
+    with SearchLog = GivenSearches { all: [] } {
+  tab = open_tab("/")
+  expect tab.texts(css(".summary .figure")) == ["unknown", "unknown", "unknown", "0"]
+  expect tab.count(css(".fare-grid i")) == 2 * 600
+  expect tab.count(css(".stale-map .fare-grid [data-shade]")) == 0
+  expect tab.count(css(".hot-spots button")) == 0
+  expect tab.count(css("svg.chart")) == 3
+  expect tab.texts(css(".replay .count")) == ["0", "?", "0", "?"]
+  expect tab.texts(css(".receipt p")) == List<Text>.filled(5, "No search in focus is like this.")
+  expect tab.is_disabled("Download CSV")
+}
