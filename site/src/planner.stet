@@ -2,7 +2,7 @@
 import ./dashboard
 import ./rules/budget { read_budget }
 import ./rules/plan { Plan, Ranking }
-import ./rules/risk { in_surprises, risks, useful_checks }
+import ./rules/risk { has_evidence, in_surprises, risks, useful_checks }
 
 pub var typed_budget = "600"
 
@@ -16,5 +16,6 @@ pub live ranking = @all_checks.within(dashboard.focus)
 pub live plan = Plan(@ranking, @budget.checks())
 pub live avoided = in_surprises(@plan.avoided.sum())
 pub live surprises_today = dashboard.focus.fares().sum(fare => @all_risks[fare].surprises)
+pub live is_known = has_evidence(dashboard.survey, dashboard.focus.fares())
 
 pub fn set_budget(typed: Str) { @typed_budget = typed }

@@ -82,3 +82,25 @@ test "with no searches at all, every part of the page is still drawn"
   expect tab.texts(css(".receipt p")) == List<Text>.filled(5, "No search in focus is like this.")
   expect tab.is_disabled("Download CSV")
 }
+
+test "with no checkouts to go on, the plan doesn't say that there's nothing to avoid"
+    with SearchLog = sparse() {
+  tab = open_tab("/")
+  tab.click("London")
+  expect tab.texts(css(".budget-row .figure")) == ["unknown", "unknown", "0"]
+  expect tab.texts(css(".budget-row .detail"))[0] == "Nobody reached checkout here"
+  expect tab.texts(css(".returns .finding"))
+    == ["Nobody reached checkout here, so what checks would avoid is unknown."]
+  expect tab.count(css(".returns path, .returns circle")) == 0
+  expect tab.has_text(css(".schedule"), "No checks are planned.")
+
+  // Miami's one checkout is evidence for the day after it, but not for the day after that.
+  tab.click("Miami")
+  tab.type("Fewest days out", "11")
+  expect tab.texts(css(".budget-row .figure")) == ["0.0", "0.0", "0"]
+  expect tab.texts(css(".returns .finding"))
+    == ["No rises were seen here, so there's nothing to avoid."]
+  expect tab.count(css(".returns path, .returns circle")) == 6
+  tab.type("Fewest days out", "12")
+  expect tab.texts(css(".budget-row .figure")) == ["unknown", "unknown", "0"]
+}

@@ -16,3 +16,8 @@ test "a range of days includes both of its ends" {
   expect focus.fares() == [247, 248, 249]
   expect focus.days.size() == 3
 }
+
+test "the fares of a focus are those that it has, each once" (focus: Focus) {
+  expect focus.fares()
+    == List.filled_by(600, fare => fare).filter(fare => focus.has(Route.all[fare / 60], fare % 60))
+}

@@ -52,6 +52,13 @@ pub fn risks(counted: Survey) -> List<Risk> {
   })
 }
 
+// With no checkout in any of these fares' pools, their risks of zero mean that nothing is known.
+pub fn has_evidence(counted: Survey, fares: [FareId]) -> Bool {
+  claim result == any fare in fares { pooled_checkouts(counted.searches, fare) > 0 }
+
+  fares.any(fare => counted.pooled(fare).checkouts() > 0)
+}
+
 // The surprises a day that are left once the fare gets this many evenly spaced checks.
 pub fn Risk.surprises_with(self, checks: Int) -> F64 {
   if @surprises == 0.0 { return 0.0 }

@@ -74,14 +74,20 @@ view PlanFigures() {
   live evenly =
     in_surprises(planner.ranking.avoided_evenly(planner.plan.budget, dashboard.focus.fares().size))
 
-  <Figure kind="planned" label="Surprises avoided" figure={tenths(planner.avoided)}>
-    if planner.surprises_today > 0.0 {
+  fn if_known(estimate: F64) -> Text {
+    if planner.is_known { tenths(estimate) } else { "unknown" }
+  }
+
+  <Figure kind="planned" label="Surprises avoided" figure={if_known(planner.avoided)}>
+    if not planner.is_known {
+      "Nobody reached checkout here"
+    } else if planner.surprises_today > 0.0 {
       "of about {tenths(planner.surprises_today)} a day, or {percent(planner.avoided / planner.surprises_today)}"
     } else {
       "No rises were seen here"
     }
   </Figure>
-  <Figure kind="held" label="If spread evenly" figure={tenths(@evenly)}>
+  <Figure kind="held" label="If spread evenly" figure={if_known(@evenly)}>
     "avoided a day with the same budget"
   </Figure>
   <Figure kind="planned" label="Checks used" figure={@spent.with_commas()}>

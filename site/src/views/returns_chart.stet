@@ -29,7 +29,9 @@ pub view ReturnsChart(usual_end: Size) {
     <hgroup>
       <h3>"Surprises avoided a day, by budget"</h3>
       <p class="finding">
-        if planner.ranking.checks.is_empty() {
+        if not planner.is_known {
+          "Nobody reached checkout here, so what checks would avoid is unknown."
+        } else if planner.ranking.checks.is_empty() {
           "No rises were seen here, so there's nothing to avoid."
         } else if @gain == 0 {
           "Every fare here with rises is already refreshed hourly."
@@ -45,15 +47,17 @@ pub view ReturnsChart(usual_end: Size) {
       x_ticks={@x_scale.ticks()}
       y_ticks={@y_scale.ticks()}
     >
-      <path
-        class="ceiling"
-        d={tall_plot.path([Spot { x: 0.0, y: @ceiling }, Spot { x: 1.0, y: @ceiling }])}
-      />
-      <path class="lead" d={tall_plot.path(@planned + @evenly.reversed())}/>
-      <path class="evenly" d={tall_plot.path(@evenly)}/>
-      <path class="best" d={tall_plot.path(@planned)}/>
-      <path class="plumb" d={tall_plot.path([Spot { ..@chosen, y: 0.0 }, @chosen])}/>
-      <circle cx={tall_plot.x(@chosen.x)} cy={tall_plot.y(@chosen.y)} r="5"/>
+      if planner.is_known {
+        <path
+          class="ceiling"
+          d={tall_plot.path([Spot { x: 0.0, y: @ceiling }, Spot { x: 1.0, y: @ceiling }])}
+        />
+        <path class="lead" d={tall_plot.path(@planned + @evenly.reversed())}/>
+        <path class="evenly" d={tall_plot.path(@evenly)}/>
+        <path class="best" d={tall_plot.path(@planned)}/>
+        <path class="plumb" d={tall_plot.path([Spot { ..@chosen, y: 0.0 }, @chosen])}/>
+        <circle cx={tall_plot.x(@chosen.x)} cy={tall_plot.y(@chosen.y)} r="5"/>
+      }
     </Chart>
     <p class="curve-key">
       <span class="planned"><i class="swatch"></i>"Worst fares first"</span>
