@@ -75,5 +75,4 @@ proof fn reads_its_digits(text: [u8], number: Int) {
 
   sign = Int(text.starts_with("-") or text.starts_with("+"))
   prove digits_in(text[sign..]) == text[sign..]
-  prove digits_in(text) == text[sign..]
 }

@@ -99,10 +99,6 @@ pub fn useful_checks(by_fare: [Risk]) -> List<Check> {
 
   var checks = List<Check>()
   for fare, risk in by_fare {
-    invariant every other in 0..fare_count {
-      checks.count(check => check.fare == other) <= if other < fare { most_checks } else { 0 }
-    }
-
     for nth in 1..most_checks + 1 {
       invariant every other in 0..fare_count {
         checks.count(check => check.fare == other)
@@ -128,6 +124,7 @@ pub proof fn unknown_quotes_change_no_risk(a: Survey, b: Survey) {
     pooled_rises(a.searches, fare) == pooled_rises(b.searches, fare)
       and pooled_checkouts(a.searches, fare) == pooled_checkouts(b.searches, fare)
   } by {
+    // Each side is the same as its checkouts alone, and those are equal.
     only_checkouts_are_pooled(a.searches, fare)
     only_checkouts_are_pooled(b.searches, fare)
   }
