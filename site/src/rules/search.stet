@@ -32,6 +32,11 @@ pub fn Checkout.fare(self) -> Int { @final_price - @bags - @seats - @exchange }
 
 // How far the fare alone moved between the quote and the checkout, if there was one.
 pub fn Search.fare_change(self) -> Int? {
+  claim (result is none) == (@checkout is none)
+  claim if @checkout is some(paid) and result is some(change) {
+    paid.final_price == @quoted + change + paid.bags + paid.seats + paid.exchange
+  }
+
   checkout = try @checkout
   checkout.fare() - @quoted
 }
