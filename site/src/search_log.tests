@@ -104,3 +104,27 @@ test "with no checkouts to go on, the plan doesn't say that there's nothing to a
   tab.type("Fewest days out", "12")
   expect tab.texts(css(".budget-row .figure")) == ["unknown", "unknown", "0"]
 }
+
+test "the bar and the replay give no estimate where the plan has none" with SearchLog = sparse() {
+  tab = open_tab("/")
+  tab.click("London")
+  expect tab.texts(css(".focus-bar a")) == ["What checks would avoid is unknown"]
+  expect tab.texts(css(".verdict")) == ["Nobody reached checkout here, so there's no estimate."]
+  expect tab.is_disabled("Replay with this plan")
+}
+
+test "one fare that held doesn't vouch for the unknown ones beside it" with SearchLog = sparse() {
+  tab = open_tab("/")
+  tab.click("London")
+  tab.click("Miami")
+  expect tab.texts(css(".returns .finding"))
+    == ["No rises were seen here, but what checks would avoid is unknown for 117 fares."]
+  expect tab.texts(css(".budget-row .detail"))[0]
+    == "No rises were seen here. That leaves out 117 fares with no checkouts nearby."
+}
+
+test "the map's key explains the unknown cells" with SearchLog = sparse() {
+  tab = open_tab("/")
+  expect tab.texts(css(".stale-map .shade-key span")).last() == "unknown"
+  expect tab.count(css(".shade-key .shade:not([data-shade])")) == 1
+}
