@@ -128,3 +128,34 @@ test "the map's key explains the unknown cells" with SearchLog = sparse() {
   expect tab.texts(css(".stale-map .shade-key span")).last() == "unknown"
   expect tab.count(css(".shade-key .shade:not([data-shade])")) == 1
 }
+
+// Every estimate is written to a tenth. So are the shares, but those end in a percent sign.
+fn has_estimate(text: Str) -> Bool {
+  text.split('.').list()[1..].any(rest => {
+    rest.size > 0 and rest[0].is_digit() and not (rest.size > 1 and rest[1] is '0'..='9' | '%')
+  })
+}
+
+// This reads the whole page, so it also covers any place that gives the estimate in future.
+test "the page estimates only what it has checkouts for, and says what that leaves out"
+    with SearchLog = sparse() {
+  set_time_limit(120s)
+  routes: List<Route> =
+    each([:london], [:miami], [:denver], [:london, :miami], [:seattle, :miami, :denver])
+  tab = open_tab("/")
+  for route in routes { tab.click(route.city) }
+  for (first, last) in [(0, 8), (8, 9), (9, 11), (11, 12), (12, 59)] {
+    tab.type("Most days out", "{last}")
+    tab.type("Fewest days out", "{first}")
+
+    // Only Miami and Denver have checkouts, which are evidence for 9 to 11 days out.
+    known_days = max(min(last, 11) - max(first, 9) + 1, 0)
+    known = known_days * routes.count(route => route is :miami | :denver)
+    unknown = routes.size * (last - first + 1) - known
+    page = tab.texts(css("body")).join("")
+    expect has_estimate(page) == (known > 0)
+    expect page.contains("nothing to avoid") == (unknown == 0 and not routes.has(:denver))
+    expect page.contains("leaves out") == (known > 0 and unknown > 0)
+    expect page.contains("leaves out {unknown} fare") == page.contains("leaves out")
+  }
+}
