@@ -55,7 +55,11 @@ view FocusBar() {
   <div class="focus-bar">
     <p role="status">{focus_title(dashboard.focus)}</p>
     <a class="wide-only" href="#plan">
-      "{planner.plan.checks.sum().with_noun("check", "checks")} a day would avoid {tenths(planner.avoided)} surprises"
+      if planner.avoided is some(avoided) {
+        "{planner.plan.checks.sum().with_noun("check", "checks")} a day would avoid {tenths(avoided)} surprises"
+      } else {
+        "What checks would avoid is unknown"
+      }
       <Icon name={icons.arrow_down}/>
     </a>
     <button

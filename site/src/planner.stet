@@ -2,7 +2,7 @@
 import ./dashboard
 import ./rules/budget { read_budget }
 import ./rules/plan { Plan, Ranking }
-import ./rules/risk { has_evidence, in_surprises, risks, useful_checks }
+import ./rules/risk { count_unknown, in_surprises, risks, useful_checks }
 
 pub var typed_budget = "600"
 
@@ -14,8 +14,19 @@ live all_checks = Ranking(useful_checks(@all_risks))
 
 pub live ranking = @all_checks.within(dashboard.focus)
 pub live plan = Plan(@ranking, @budget.checks())
-pub live avoided = in_surprises(@plan.avoided.sum())
-pub live surprises_today = dashboard.focus.fares().sum(fare => @all_risks[fare].surprises)
-pub live is_known = has_evidence(dashboard.survey, dashboard.focus.fares())
+
+live fares = dashboard.focus.fares()
+
+pub live surprises_today = @fares.sum(fare => @all_risks[fare].surprises)
+pub live unknown_fares = count_unknown(dashboard.survey, @fares)
+pub live is_known = @unknown_fares < @fares.size
+
+// The estimates leave out the unknown fares, and are none if that leaves nothing.
+pub live avoided = if_known(@plan.avoided.sum())
+pub live avoided_evenly = if_known(@ranking.avoided_evenly(@plan.budget, @fares.size))
+
+fn if_known(millionths: Int) -> F64? {
+  if @is_known { in_surprises(millionths) } else { none }
+}
 
 pub fn set_budget(typed: Str) { @typed_budget = typed }

@@ -99,7 +99,7 @@ test "with no checkouts to go on, the plan doesn't say that there's nothing to a
   tab.type("Fewest days out", "11")
   expect tab.texts(css(".budget-row .figure")) == ["0.0", "0.0", "0"]
   expect tab.texts(css(".returns .finding"))
-    == ["No rises were seen here, so there's nothing to avoid."]
+    == ["No rises were seen here, but what checks would avoid is unknown for 97 fares."]
   expect tab.count(css(".returns path, .returns circle")) == 6
   tab.type("Fewest days out", "12")
   expect tab.texts(css(".budget-row .figure")) == ["unknown", "unknown", "0"]

@@ -52,11 +52,11 @@ pub fn risks(counted: Survey) -> List<Risk> {
   })
 }
 
-// With no checkout in any of these fares' pools, their risks of zero mean that nothing is known.
-pub fn has_evidence(counted: Survey, fares: [FareId]) -> Bool {
-  claim result == any fare in fares { pooled_checkouts(counted.searches, fare) > 0 }
+// With no checkout in a fare's pool, its risk of zero means that nothing is known.
+pub fn count_unknown(counted: Survey, fares: [FareId]) -> Size {
+  claim result == fares.count(fare => pooled_checkouts(counted.searches, fare) == 0)
 
-  fares.any(fare => counted.pooled(fare).checkouts() > 0)
+  fares.count(fare => counted.pooled(fare).checkouts() == 0)
 }
 
 // The surprises a day that are left once the fare gets this many evenly spaced checks.

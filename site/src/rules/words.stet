@@ -19,8 +19,9 @@ pub fn signed_dollars(cents: Int) -> Text {
 }
 
 // An estimate that's too small to show is told apart from none at all.
-pub fn tenths(estimate: F64) -> Text {
-  if 0.0 < estimate < 0.05 { "< 0.1" } else { estimate.to_fixed(1) }
+pub fn tenths(estimate: F64?) -> Text {
+  known = estimate else return "unknown"
+  if 0.0 < known < 0.05 { "< 0.1" } else { known.to_fixed(1) }
 }
 
 pub fn interval(minutes: Int) -> Text {

@@ -16,5 +16,6 @@ test "a focus is named by its routes and its days" {
 
 test "estimates and intervals" {
   expect [0.0, 0.01, 12.34].map(number => tenths(number)) == ["0.0", "< 0.1", "12.3"]
+  expect tenths(none) == "unknown"
   expect [45, 60, 206].map(minutes => interval(minutes)) == ["45 min", "1 h", "3 h 26 min"]
 }

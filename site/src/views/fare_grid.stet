@@ -29,11 +29,12 @@ pub view DayAxis() {
   </div>
 }
 
-pub view ShadeKey(title: Str, labels: [Text]) {
+pub view ShadeKey(title: Str, labels: [Text], has_unknown: Bool = false) {
   <p class="shade-key">
     <span>{title}</span>
     for shade, label in labels key shade {
       <span><i class="shade" data-shade={shade}></i>{label}</span>
     }
+    if has_unknown { <span><i class="shade"></i>"unknown"</span> }
   </p>
 }

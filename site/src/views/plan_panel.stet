@@ -1,7 +1,6 @@
 // The budget, and what it buys.
 import ../dashboard
 import ../planner
-import ../rules/risk { in_surprises }
 import ../rules/words { percent, tenths }
 import ./figure { Figure }
 import ./plan_map { PlanMap }
@@ -71,23 +70,22 @@ view BudgetField() {
 view PlanFigures() {
   live spent = planner.plan.checks.sum()
   live spare = planner.plan.budget - @spent
-  live evenly =
-    in_surprises(planner.ranking.avoided_evenly(planner.plan.budget, dashboard.focus.fares().size))
 
-  fn if_known(estimate: F64) -> Text {
-    if planner.is_known { tenths(estimate) } else { "unknown" }
-  }
-
-  <Figure kind="planned" label="Surprises avoided" figure={if_known(planner.avoided)}>
-    if not planner.is_known {
-      "Nobody reached checkout here"
-    } else if planner.surprises_today > 0.0 {
-      "of about {tenths(planner.surprises_today)} a day, or {percent(planner.avoided / planner.surprises_today)}"
+  <Figure kind="planned" label="Surprises avoided" figure={tenths(planner.avoided)}>
+    if planner.avoided is some(avoided) {
+      if planner.surprises_today > 0.0 {
+        "of about {tenths(planner.surprises_today)} a day, or {percent(avoided / planner.surprises_today)}"
+      } else {
+        "No rises were seen here"
+      }
+      if planner.unknown_fares > 0 {
+        ". That leaves out {planner.unknown_fares.with_noun("fare", "fares")} with no checkouts nearby."
+      }
     } else {
-      "No rises were seen here"
+      "Nobody reached checkout here"
     }
   </Figure>
-  <Figure kind="held" label="If spread evenly" figure={if_known(@evenly)}>
+  <Figure kind="held" label="If spread evenly" figure={tenths(planner.avoided_evenly)}>
     "avoided a day with the same budget"
   </Figure>
   <Figure kind="planned" label="Checks used" figure={@spent.with_commas()}>

@@ -30,7 +30,11 @@ pub view ReplayPanel() {
         "Send the same shoppers through the same four weeks, with their quotes refreshed on this schedule."
       </p>
     </hgroup>
-    <button class="primary" on.click={@latest = (@trial, @trial.run())}>
+    <button
+      class="primary"
+      disabled={not planner.is_known}
+      on.click={@latest = (@trial, @trial.run())}
+    >
       <Icon name={icons.rotate_ccw}/>"Replay with this plan"
     </button>
     <Comparison
@@ -48,7 +52,9 @@ pub view ReplayPanel() {
       longest={max(dashboard.total.rises, dashboard.total.drops)}
     />
     <p class="verdict" role="status">
-      if @replayed is some(after) {
+      if not planner.is_known {
+        "Nobody reached checkout here, so there's no estimate."
+      } else if @replayed is some(after) {
         "The replay avoided {tenths(F64(dashboard.total.rises - after.rises) / F64(days_logged))} surprises a day. "
         "The estimate was {tenths(planner.avoided)}."
       } else {

@@ -31,6 +31,8 @@ pub view ReturnsChart(usual_end: Size) {
       <p class="finding">
         if not planner.is_known {
           "Nobody reached checkout here, so what checks would avoid is unknown."
+        } else if planner.ranking.checks.is_empty() and planner.unknown_fares > 0 {
+          "No rises were seen here, but what checks would avoid is unknown for {planner.unknown_fares.with_noun("fare", "fares")}."
         } else if planner.ranking.checks.is_empty() {
           "No rises were seen here, so there's nothing to avoid."
         } else if @gain == 0 {

@@ -46,7 +46,11 @@ pub view StaleMap() {
         }
       </div>
     </div>
-    <ShadeKey title="Checkouts that met a rise" labels={step_labels}/>
+    <ShadeKey
+      title="Checkouts that met a rise"
+      labels={step_labels}
+      has_unknown={@cells.any(cell => cell.shade is none)}
+    />
   </section>
 }
 
