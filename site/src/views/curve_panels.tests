@@ -1,4 +1,4 @@
-import test_tabs { BrowserTab, css, open_tab }
+import test_tabs { BrowserTab, css, open_tab, role, wait }
 import ../plain
 import ../rules/invent { invent }
 import ../rules/search { Search }
@@ -91,4 +91,32 @@ test "where no checkout met a rise, the reaction to one is unknown" {
   expect plain.rises(plain.within(invent(1), [:seattle], 58, 58)) == 0
   expect tab.has_text(css(".reaction-panel .finding"), "unknown when it rose")
   expect tab.count(css(".reaction-panel circle.rose")) == 0
+}
+
+fn tooltip(tab: BrowserTab) -> Text {
+  wait(1s)
+  tab.texts(role(:tooltip)).join("")
+}
+
+// The tooltip that someone gets by resting the mouse on a point, whatever is drawn over it.
+fn tooltip_at(tab: BrowserTab, panel: Str, point: Str) -> Text {
+  [x, y] = ["cx", "cy"].filter_map(name => tab.attribute(css("{panel} {point}"), name)?.to_float())
+    else panic("no point")
+  tab.hover(css("{panel} h2"))
+  wait(1s)
+  tab.point_at(css("{panel} svg"), x, y)
+  tooltip(tab)
+}
+
+test "a point that's close under another still gives its figures" {
+  tab = open_tab("/")
+  moves = plain.changes(invent(1).filter(it => it.quote_age < 180))
+  expect tooltip_at(tab, ".age-panel", ".curve.dropped circle:nth-of-type(1)")
+    .contains("{moves.count(it => it < 0)} of {moves.size.with_commas()} dropped")
+}
+
+test "Tab goes on from the days to the figures of the first point" {
+  tab = open_tab("/")
+  tab.press_in("Most days out", "tab")
+  expect tooltip(tab).starts_with("0–3 hours old")
 }
