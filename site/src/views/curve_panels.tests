@@ -1,6 +1,7 @@
 import test_tabs { BrowserTab, css, open_tab, role, wait }
 import ../plain
 import ../rules/invent { invent }
+import ../rules/network { Route }
 import ../rules/search { Search }
 
 with test_tabs
@@ -43,6 +44,10 @@ test "the age curves plot the rises and the drops of the searches in focus" {
   ]
 }
 
+const dollar_groups = [
+  (-999, -26), (-25, -1), (0, 0), (1, 15), (16, 30), (31, 60), (61, 100), (101, 999),
+]
+
 // How many booked, and how many checked out, where the fare moved by this many dollars.
 fn bookings(searches: [Search], least: Int, most: Int) -> (Int, Int) {
   group =
@@ -52,8 +57,7 @@ fn bookings(searches: [Search], least: Int, most: Int) -> (Int, Int) {
 
 test "the reaction curve plots who booked, by how the fare moved" {
   (tab, searches) = open_on_chicago()
-  groups = [(-999, -26), (-25, -1), (0, 0), (1, 15), (16, 30), (31, 60), (61, 100), (101, 999)]
-  for i, (least, most) in groups {
+  for i, (least, most) in dollar_groups {
     (booked, size) = bookings(searches, least, most)
     plotted = percent_at(tab, ".reaction-panel", "circle:nth-of-type({i + 1})")
     expect plotted.is_near(100.0 * F64(booked) / F64(size), 0.05)
@@ -119,4 +123,52 @@ test "Tab goes on from the days to the figures of the first point" {
   tab = open_tab("/")
   tab.press_in("Most days out", "tab")
   expect tooltip(tab).starts_with("0–3 hours old")
+}
+
+// The curves are far apart for all the searches, cross for Chicago, and coincide for Seattle.
+test "every point gives its own figures, to the mouse and to the keyboard" {
+  set_time_limit(120s)
+  (routes, first, last): (List<Route>, Int, Int) =
+    each(([], 0, 59), ([:chicago], 3, 6), ([:seattle], 50, 51))
+  tab = open_tab("/")
+  for route in routes { tab.click(route.city) }
+  tab.type("Fewest days out", "{first}")
+  tab.type("Most days out", "{last}")
+  searches =
+    plain.within(invent(1), if routes.is_empty() { Route.all } else { routes }, first, last)
+
+  var by_keyboard = List<Text>()
+  tab.press_in("Most days out", "tab")
+  while not tab.is_focused("Price checks a day") {
+    by_keyboard.push(tooltip(tab))
+    tab.press("tab")
+  }
+
+  for (panel, points, figures) in [
+    (".age-panel", ".rose circle", age_figures(searches, "rose", cents => cents > 0)),
+    (".age-panel", ".dropped circle", age_figures(searches, "dropped", cents => cents < 0)),
+    (".reaction-panel", "circle", booking_figures(searches)),
+  ] {
+    expect tab.count(css("{panel} {points}")) == figures.size
+    for i, figure in figures {
+      by_mouse = tooltip_at(tab, panel, "{points}:nth-of-type({i + 1})")
+      expect by_mouse.contains(figure)
+      expect by_keyboard.has(by_mouse)
+    }
+  }
+}
+
+// These two give the figures of each point that has checkouts, from left to right.
+fn age_figures(searches: [Search], verb: Str, counts: fn(Int) -> Bool) -> List<Text> {
+  List
+    .filled_by(8, band => plain.changes(searches.filter(it => it.quote_age / 180 == band)))
+    .filter(moves => not moves.is_empty())
+    .map(moves => " {moves.count(counts).with_commas()} of {moves.size.with_commas()} {verb}")
+}
+
+fn booking_figures(searches: [Search]) -> List<Text> {
+  dollar_groups
+    .map(((least, most)) => bookings(searches, least, most))
+    .filter(((_, size)) => size > 0)
+    .map(((booked, size)) => " {booked.with_commas()} of {size.with_commas()} booked")
 }
