@@ -6,6 +6,9 @@ const right = width - 14.0
 const top = 8.0
 const room_below = 36.0
 
+// A point at 0% or 100% sticks out of the plot by up to this much.
+const overhang = 4.0
+
 pub data Spot { x: F64, y: F64 }
 pub data Tick { at: F64, label: Text }
 
@@ -49,17 +52,25 @@ pub fn Scale.ticks(self, unit: Str = "") -> List<Tick> {
   })
 }
 
+// Each of the `tips` belongs to an equal slice of the plot. The slices lie over all that's drawn,
+// so no line or point can keep the pointer from one, and Tab stops at each.
 pub view Chart(
   plot: Plot,
   label: Str,
   x_title: Str,
   x_ticks: [Tick],
   y_ticks: [Tick],
+  tips: [Text] = [],
   children: view(),
 ) {
   bottom = plot.y(0.0)
 
-  <svg class="chart" viewBox="0 0 {width} {bottom + room_below}" role="img" aria-label={label}>
+  <svg
+    class="chart"
+    viewBox="0 0 {width} {bottom + room_below}"
+    role={if tips.is_empty() { "img" } else { "group" }}
+    aria-label={label}
+  >
     for i, tick in y_ticks key i {
       <line x1={left} x2={right} y1={plot.y(tick.at)} y2={plot.y(tick.at)}/>
       <text class="y-tick" x={left - 7.0} y={plot.y(tick.at) + 4.0}>{tick.label}</text>
@@ -69,5 +80,18 @@ pub view Chart(
     }
     <text x={plot.x(0.5)} y={bottom + room_below - 3.0}>{x_title}</text>
     children()
+    for i, tip in tips key i {
+      <rect
+        class="slice"
+        x={plot.x(F64(i) / F64(tips.size))}
+        y={top - overhang}
+        width={(right - left) / F64(tips.size)}
+        height={plot.height + 2.0 * overhang}
+        tabindex="0"
+        role="img"
+        aria-label={tip}
+        data-tip={tip}
+      />
+    }
   </svg>
 }

@@ -4,7 +4,7 @@ import ./chart { Scale, Spot, short_plot }
 
 // `estimate` is none where there were no checkouts. The line has a gap there, and doesn't fall
 // to 0.
-pub data Point { estimate: Estimate?, tone: Literal, tip: Text }
+pub data Point { estimate: Estimate?, tone: Literal }
 
 data Placed { x: F64, y: F64, low: F64, high: F64 }
 
@@ -16,13 +16,7 @@ pub view Curve(points: [Point], scale: Scale, tone: Literal) {
     <path class="line" d={line_through(@placed)}/>
     for i, point in points key i {
       spot = @placed[i] else continue
-      <circle
-        class={point.tone}
-        cx={short_plot.x(spot.x)}
-        cy={short_plot.y(spot.y)}
-        r="3.5"
-        data-tip={point.tip}
-      />
+      <circle class={point.tone} cx={short_plot.x(spot.x)} cy={short_plot.y(spot.y)} r="3.5"/>
     }
   </g>
 }

@@ -1,4 +1,4 @@
-fn point(estimate: Estimate?) -> Point { Point { estimate, tone: "rose", tip: "" } }
+fn point(estimate: Estimate?) -> Point { Point { estimate, tone: "rose" } }
 
 test "a line breaks where nothing is known" {
   half = point(Estimate { share: 0.5, low: 0.0, high: 1.0 })

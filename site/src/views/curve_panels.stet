@@ -29,6 +29,7 @@ pub view AgePanel() {
       x_title="Age of the displayed quote"
       x_ticks={Scale { step: hours_a_band, steps: age_bands }.ticks(unit: " h")}
       y_ticks={@scale.ticks(unit: "%")}
+      tips={List.filled_by(age_bands, i => age_tip(i, @bands[i]))}
     >
       if not dashboard.focus.is_everything() { <Ghost points={@usual} scale={@scale}/> }
       <Curve points={@drops} scale={@scale} tone="dropped"/>
@@ -62,6 +63,7 @@ pub view ReactionPanel() {
         label: move.tick,
       })}
       y_ticks={scale.ticks(unit: "%")}
+      tips={Move.all.map(move => move_tip(move, @moves[Int(move)]))}
     >
       if not dashboard.focus.is_everything() { <Ghost points={@usual} scale={scale}/> }
       <Curve points={move_points(@moves)} scale={scale} tone="held"/>
@@ -80,25 +82,26 @@ view CurveKey() {
   </p>
 }
 
-fn age_points(bands: [Tally], verb: Literal, count_of: fn(Tally) -> Int) -> List<Point> {
-  List.filled_by(bands.size, i => {
-    (count, checkouts) = (count_of(bands[i]), bands[i].checkouts())
-    age = "{i * hours_a_band}–{(i + 1) * hours_a_band} hours old"
-    Point {
-      estimate: estimate(bands[i], count),
-      tone: verb,
-      tip: "{age}: {count.with_commas()} of {checkouts.with_commas()} {verb} ({percent(bands[i].share(count))})",
-    }
-  })
+fn age_points(bands: [Tally], tone: Literal, count_of: fn(Tally) -> Int) -> List<Point> {
+  bands.map(band => Point { estimate: estimate(band, count_of(band)), tone })
 }
 
 fn move_points(moves: [Tally]) -> List<Point> {
-  Move.all.map(move => {
-    group = moves[Int(move)]
-    Point {
-      estimate: estimate(group, group.booked),
-      tone: if group.rises > 0 { "rose" } else if group.drops > 0 { "dropped" } else { "held" },
-      tip: "The fare {move.phrase}: {group.booked.with_commas()} of {group.checkouts().with_commas()} booked ({percent(group.booked_share())})",
-    }
+  moves.map(group => Point {
+    estimate: estimate(group, group.booked),
+    tone: if group.rises > 0 { "rose" } else if group.drops > 0 { "dropped" } else { "held" },
   })
+}
+
+fn age_tip(index: Int, band: Tally) -> Text {
+  age = "{index * hours_a_band}–{(index + 1) * hours_a_band} hours old"
+  "{age}: {part_of(band, band.rises, "rose")}, and {part_of(band, band.drops, "dropped")}"
+}
+
+fn move_tip(move: Move, group: Tally) -> Text {
+  "The fare {move.phrase}: {part_of(group, group.booked, "booked")}"
+}
+
+fn part_of(group: Tally, count: Int, verb: Str) -> Text {
+  "{count.with_commas()} of {group.checkouts().with_commas()} {verb} ({percent(group.share(count))})"
 }

@@ -25,6 +25,7 @@ test "the age curves plot the rises and the drops of the searches in focus" {
   var shares = List<Text>()
   for band in 0..8 {
     moves = plain.changes(searches.filter(it => band * 180 <= it.quote_age < (band + 1) * 180))
+    var parts = List<Text>()
     for (tone, count) in [
       ("rose", moves.count(it => it > 0)),
       ("dropped", moves.count(it => it < 0)),
@@ -33,10 +34,12 @@ test "the age curves plot the rises and the drops of the searches in focus" {
       share = plain.percent_of(count, moves.size)
       expect percent_at(tab, ".age-panel", point)
         .is_near(100.0 * F64(count) / F64(moves.size), 0.05)
-      expect tab.attribute(css(".age-panel {point}"), "data-tip")
-        == "{band * 3}–{band * 3 + 3} hours old: {count} of {moves.size} {tone} ({share})"
+      parts.push("{count} of {moves.size} {tone} ({share})")
       if tone == "rose" { shares.push(share) }
     }
+
+    expect tab.attribute(css(".age-panel .slice:nth-of-type({band + 1})"), "data-tip")
+      == "{band * 3}–{band * 3 + 3} hours old: {parts.join(", and ")}"
   }
 
   expect tab.texts(css(".age-panel .finding")) == [
@@ -61,7 +64,7 @@ test "the reaction curve plots who booked, by how the fare moved" {
     (booked, size) = bookings(searches, least, most)
     plotted = percent_at(tab, ".reaction-panel", "circle:nth-of-type({i + 1})")
     expect plotted.is_near(100.0 * F64(booked) / F64(size), 0.05)
-    tip = tab.attribute(css(".reaction-panel circle:nth-of-type({i + 1})"), "data-tip") else ""
+    tip = tab.attribute(css(".reaction-panel .slice:nth-of-type({i + 1})"), "data-tip") else ""
     expect tip.ends_with(
       ": {booked.with_commas()} of {size.with_commas()} booked ({plain.percent_of(booked, size)})"
     )
@@ -98,7 +101,7 @@ test "where no checkout met a rise, the reaction to one is unknown" {
 }
 
 fn tooltip(tab: BrowserTab) -> Text {
-  wait(1s)
+  wait(300ms)
   tab.texts(role(:tooltip)).join("")
 }
 
@@ -107,7 +110,7 @@ fn tooltip_at(tab: BrowserTab, panel: Str, point: Str) -> Text {
   [x, y] = ["cx", "cy"].filter_map(name => tab.attribute(css("{panel} {point}"), name)?.to_float())
     else panic("no point")
   tab.hover(css("{panel} h2"))
-  wait(1s)
+  wait(300ms)
   tab.point_at(css("{panel} svg"), x, y)
   tooltip(tab)
 }
