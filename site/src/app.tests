@@ -1,4 +1,4 @@
-import test_tabs { css, open_tab }
+import test_tabs { BrowserTab, css, open_tab }
 import ./plain
 import ./rules/invent { invent }
 
@@ -56,4 +56,18 @@ test "no run of clicks and typing breaks the page" {
   tab = open_tab("/")
   tab.run_random_steps(40)
   expect tab.count(css(".summary .figure")) == 4
+}
+
+fn is_focus_under_the_bar(tab: BrowserTab) -> Bool {
+  tab.count(css(".focus-bar :focus")) == 0
+    and tab.bounding_box(css(":focus")).overlaps(tab.bounding_box(css(".focus-bar")))
+}
+
+test "going back to a route that's under the bar brings it into view" {
+  tab = open_tab("/")
+  tab.focus("Seattle")
+  tab.scroll_by("Seattle", 0.0, tab.bounding_box("Denver").y)
+  tab.press("shift+tab")
+  expect tab.is_focused("Denver")
+  expect not is_focus_under_the_bar(tab)
 }
