@@ -71,3 +71,20 @@ test "going back to a route that's under the bar brings it into view" {
   expect tab.is_focused("Denver")
   expect not is_focus_under_the_bar(tab)
 }
+
+test "no control is under the bar when Shift+Tab reaches it" {
+  set_time_limit(120s)
+  (width, height) = each((1280, 800), (360, 740))
+  tab = open_tab("/")
+  tab.resize(width, height)
+
+  // This focus has the longest title, which makes the bar taller on a phone.
+  tab.click("Washington")
+  tab.click("Reykjavík")
+  tab.type("Fewest days out", "10")
+  tab.focus("Show other searches")
+  while not tab.is_focused("Invent new searches") {
+    expect not is_focus_under_the_bar(tab)
+    tab.press("shift+tab")
+  }
+}
