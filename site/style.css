@@ -89,12 +89,14 @@ main {
 .focus-bar p { flex: 1; margin: 0; font-weight: 650 }
 .focus-bar a { font-size: 0.9rem }
 
+/* Whatever is scrolled to, by a link or by the keyboard, stops clear of the bar. */
+main * { scroll-margin-top: 5rem }
+
 .chapter {
   display: grid;
   grid-template-columns: minmax(0, 1fr);
   gap: 1.1rem;
   margin-top: 1.6rem;
-  scroll-margin-top: 4rem;
 }
 
 .chapter h2 { font-size: 1.4rem; letter-spacing: -0.015em }
