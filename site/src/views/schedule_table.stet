@@ -36,7 +36,9 @@ pub view ScheduleTable() {
     <header>
       <hgroup>
         <h3>"The schedule"</h3>
-        <p>"Any fare that isn't listed keeps its one reload a day."</p>
+        <p>
+          "Count each interval from the daily reload. A fare that isn't listed has only that reload."
+        </p>
       </hgroup>
       <button
         class="small"
