@@ -1,4 +1,5 @@
 import test_tabs { BrowserTab, css, open_tab }
+import ../plain
 import ../plain_plan
 import ../rules/invent { invent }
 import ../rules/network { Route }
@@ -98,6 +99,15 @@ test "a fare with no rises nearby gets no checks" {
   tab.type("Most days out", "{quiet.day}")
   expect figures(tab) == ["0.0", "0.0", "0"]
   expect tab.is_visible("No rises were seen here, so there's nothing to avoid.")
+}
+
+test "a fare with no rises of its own gets checks for the rises around it" {
+  expect plain.rises(plain.within(invent(1), [:denver], 32, 32)) == 0
+  tab = open_tab("/")
+  tab.click("Denver")
+  tab.type("Fewest days out", "32")
+  tab.type("Most days out", "32")
+  expect (figures(tab)[0], figures(tab)[2]) == ("0.2", "23")
 }
 
 test "an even spread is over the fares in focus" {
