@@ -1,4 +1,4 @@
-import test_tabs { css, open_tab }
+import test_tabs { BrowserTab, css, open_tab }
 import ../plain_plan
 import ../rules/invent { invent }
 
@@ -54,4 +54,65 @@ test "a late page of a long schedule doesn't leave a short one blank" {
   tab.click("Next page")
   tab.type("Price checks a day", "1")
   expect tab.texts(css(".schedule tbody td"))[..4] == ["New York", "0 days out", "12 h", "1"]
+}
+
+fn download(tab: BrowserTab) -> List<Text> {
+  tab.click("Download CSV")
+  (tab.downloads().last() else panic("nothing was downloaded")).text()
+    .lines()
+    .map(line => copy line)
+}
+
+fn focus_on_fare(tab: BrowserTab, city: Str, day: Int) {
+  tab.click(city)
+  tab.type("Fewest days out", "{day}")
+  tab.type("Most days out", "{day}")
+}
+
+fn number(cell: Str) -> Int { cell.to_int() else panic("not a number") }
+
+fn listed_times(line: Str) -> List<Int> {
+  [_, _, _, _, _, _, times] = line.split(',').list() else return []
+  times.split(' ').list().map(time => number(time))
+}
+
+// The checks in a day of someone who makes just those that the file lists.
+fn listed_checks(file: [Text]) -> Int {
+  file[1..].sum(line => {
+    cells = line.split(',').list()
+    (number(cells[2]) - number(cells[1]) + 1) * listed_times(line).size
+  })
+}
+
+test "the download for a budget of 1 lists one check" {
+  tab = open_tab("/")
+  tab.type("Price checks a day", "1")
+  expect download(tab) == [
+    "route,from_days_out,to_days_out,refresh_minutes,checks_a_day,surprises_avoided_a_day,check_at_minutes_after_daily_reload",
+    "BOS-LGA,0,0,720,1,2.883,720",
+  ]
+}
+
+test "the download for the first screen lists 600 checks" {
+  tab = open_tab("/")
+  file = download(tab)
+  expect (file[1..].size, listed_checks(file)) == (73, 600)
+  expect file[1]
+    == "BOS-LGA,0,1,103,26,11.771,103 206 309 412 515 618 721 824 927 1030 1133 1236 1339"
+  expect tab.texts(css(".budget-row .figure"))[0] == "112.6"
+}
+
+test "the download lists no check for a fraction of the budget" {
+  tab = open_tab("/")
+  focus_on_fare(tab, "New York", 0)
+  tab.type("Price checks a day", "6.9")
+  expect download(tab)[1..] == ["BOS-LGA,0,0,206,6,5.483,206 412 618 824 1030 1236"]
+}
+
+test "the download never lists the reload, whether or not the interval divides the day" {
+  tab = open_tab("/")
+  focus_on_fare(tab, "Seattle", 59)
+  expect download(tab)[1..].map(listed_times) == [List.filled_by(23, i => 60 + 60 * i)]
+  tab.type("Price checks a day", "22")
+  expect download(tab)[1..].map(listed_times) == [List.filled_by(22, i => 63 + 63 * i)]
 }
