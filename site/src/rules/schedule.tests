@@ -1,3 +1,4 @@
+import csv
 import ./plan { Ranking }
 import ./risk { Check }
 
@@ -37,4 +38,41 @@ test "the CSV gives each fare its own interval, once" (fares: List<NearbyFare>) 
   }
 
   expect minutes == plan.intervals()[..120]
+}
+
+type CheckCount = Int where 0 <= it <= 23
+
+// The minutes at which each fare is checked by someone who knows nothing but the file.
+fn times_by_fare(file: Str) -> List<List<Int>> {
+  var times = List.filled(fare_count, List<Int>())
+  var rows = csv.named_reader(file, ',')
+  while rows.next() {
+    route = Route.all.first_where(it => rows.get("route") == "BOS-{it.code}") else panic("no route")
+    [first, last] = ["from_days_out", "to_days_out"].filter_map(name => rows.get(name)?.to_int())
+      else panic("no days")
+    listed = rows.get("check_at_minutes_after_daily_reload") else ""
+    for day in first..=last {
+      times[fare_id(route, day)].extend(listed.words().list().filter_map(time => time.to_int()))
+    }
+  }
+
+  times
+}
+
+test "the CSV alone makes each fare's checks on time, and no more than the budget" (
+  wanted: List<(NearbyFare, CheckCount)>,
+  budget: u8,
+) {
+  var checks = List<Check>()
+  for fare, count in Map.of(wanted, it => it) {
+    for nth in 1..=count { checks.push(Check { fare, nth, worth: 100 - nth }) }
+  }
+
+  plan = Plan(Ranking(checks), budget)
+  times = times_by_fare(to_csv(schedule(plan)))
+  expect times.sum(it => it.size) == min(Int(budget), checks.size)
+  for fare, minutes in plan.intervals() {
+    expect times[fare] == List.filled_by(plan.checks[fare], i => (i + 1) * minutes)
+    expect times[fare].all(time => 0 < time < 24 * 60)
+  }
 }
