@@ -2,12 +2,25 @@
 // line.
 import csv
 import ./focus { Days }
-import ./network { FareId, Route, day_of, fare_count, fare_id, route_of }
+import ./network { FareId, Route, day_of, fare_count, fare_id, minutes_a_day, route_of }
 import ./plan { Plan, checks_made, interval_for, spaces_evenly }
 import ./risk { in_surprises }
 
 // `checks` and `avoided` are for a day, over all of the line's fares.
 pub data Line { route: Route, days: Days, minutes: Int, checks: Int, avoided: Int }
+
+// When each of the line's fares is checked, in minutes after its daily reload.
+fn Line.check_times(self) -> List<Int> {
+  require @minutes > 0
+  claim result.size == checks_made(@minutes)
+  claim every i, time in result { time == (i + 1) * @minutes }
+
+  // Neither reload is listed, and the list doesn't stop short of the next one.
+  claim every time in result { 0 < time < 24 * 60 }
+  claim (result.size + 1) * @minutes >= 24 * 60
+
+  List.filled_by((minutes_a_day - 1) / @minutes, i => (i + 1) * @minutes)
+}
 
 // The line's checks are enough to refresh each of its fares at its interval.
 spec fn Line.is_paid_for(self) -> Bool { @days.size() * checks_made(@minutes) <= @checks }
@@ -30,6 +43,9 @@ pub fn schedule(plan: Plan) -> List<Line> {
   claim every line in result { line.is_paid_for() }
   claim result.sum(line => line.checks) <= plan.budget
   claim every line in result { line.follows(plan) }
+
+  // Making just the checks that are listed uses exactly the plan's.
+  claim every line in result { line.days.size() * line.check_times().size == line.checks }
 
   // A fare that has checks is in exactly one line, and any other is in none.
   claim every fare in 0..fare_count {
@@ -88,7 +104,7 @@ pub fn to_csv(lines: [Line]) -> Text {
   var out = csv.Writer.for_programs(',')
   out.write_row([
     "route", "from_days_out", "to_days_out", "refresh_minutes", "checks_a_day",
-    "surprises_avoided_a_day",
+    "surprises_avoided_a_day", "check_at_minutes_after_daily_reload",
   ])
   for line in lines {
     out.write_row([
@@ -98,6 +114,7 @@ pub fn to_csv(lines: [Line]) -> Text {
       "{line.minutes}",
       "{line.checks}",
       in_surprises(line.avoided).to_fixed(3),
+      line.check_times().map(time => "{time}").join(" "),
     ])
   }
 

@@ -9,12 +9,12 @@ fn plan_for(fares: [Int]) -> Plan {
 
 test "days share a line only if they're neighbors on one route, with one interval" {
   expect to_csv(schedule(plan_for([0, 0, 1, 2, 3, 5, 59, 60]))).lines() == [
-    "route,from_days_out,to_days_out,refresh_minutes,checks_a_day,surprises_avoided_a_day",
-    "BOS-LGA,0,0,480,2,1.000",
-    "BOS-LGA,1,3,720,3,1.500",
-    "BOS-LGA,5,5,720,1,0.500",
-    "BOS-LGA,59,59,720,1,0.500",
-    "BOS-DCA,0,0,720,1,0.500",
+    "route,from_days_out,to_days_out,refresh_minutes,checks_a_day,surprises_avoided_a_day,check_at_minutes_after_daily_reload",
+    "BOS-LGA,0,0,480,2,1.000,480 960",
+    "BOS-LGA,1,3,720,3,1.500,720",
+    "BOS-LGA,5,5,720,1,0.500,720",
+    "BOS-LGA,59,59,720,1,0.500,720",
+    "BOS-DCA,0,0,720,1,0.500,720",
   ]
 }
 

@@ -37,7 +37,8 @@ pub view ScheduleTable() {
       <hgroup>
         <h3>"The schedule"</h3>
         <p>
-          "Count each interval from the daily reload. A fare that isn't listed has only that reload."
+          "Count each interval from the daily reload. A fare that isn't listed has only that reload. "
+          "The download lists the time of every check."
         </p>
       </hgroup>
       <button

@@ -72,8 +72,7 @@ fn focus_on_fare(tab: BrowserTab, city: Str, day: Int) {
 fn number(cell: Str) -> Int { cell.to_int() else panic("not a number") }
 
 fn listed_times(line: Str) -> List<Int> {
-  [_, _, _, _, _, _, times] = line.split(',').list() else return []
-  times.split(' ').list().map(time => number(time))
+  line.split(',').list()[6].split(' ').list().map(time => number(time))
 }
 
 // The checks in a day of someone who makes just those that the file lists.
@@ -100,6 +99,17 @@ test "the download for the first screen lists 600 checks" {
   expect file[1]
     == "BOS-LGA,0,1,103,26,11.771,103 206 309 412 515 618 721 824 927 1030 1133 1236 1339"
   expect tab.texts(css(".budget-row .figure"))[0] == "112.6"
+  expect tab.has_text(css(".schedule hgroup"), "The download lists the time of every check.")
+  expect tab.count(css(".schedule thead th")) == 5
+}
+
+test "the download lists exactly the checks that the page says are used" {
+  tab = open_tab("/")
+  for (budget, used) in [("2.99", 2), ("3,000", 3000), ("1,000,000,000", 13_501)] {
+    tab.type("Price checks a day", budget)
+    expect tab.texts(css(".budget-row .figure"))[2] == used.with_commas()
+    expect listed_checks(download(tab)) == used
+  }
 }
 
 test "the download lists no check for a fraction of the budget" {
