@@ -119,3 +119,11 @@ test "an even spread is over the fares in focus" {
   fares = plain_plan.fares(invent(1), [:london], 0, 59)
   expect figures(tab)[1] == fares.sum(it => (it.avoided_by(2) + it.avoided_by(3)) / 2.0).to_fixed(1)
 }
+
+test "surprises that are too few to round to a tenth are called under 0.1" {
+  tab = open_tab("/")
+  tab.click("Seattle")
+  tab.type("Fewest days out", "59")
+  tab.type("Price checks a day", "1")
+  expect tab.texts(css(".budget-row .detail"))[0] == "of under 0.1 a day, or 49.8%"
+}

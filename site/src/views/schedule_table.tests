@@ -126,3 +126,13 @@ test "the download never lists the reload, whether or not the interval divides t
   tab.type("Price checks a day", "22")
   expect download(tab)[1..].map(listed_times) == [List.filled_by(22, i => 63 + 63 * i)]
 }
+
+test "a gain that's too small to round to a hundredth isn't shown as none" {
+  tab = open_tab("/")
+  focus_on_fare(tab, "Seattle", 59)
+  tab.type("Price checks a day", "1")
+  expect tab.texts(css(".schedule tbody td")) == ["Seattle", "59 days out", "12 h", "1", "< 0.01"]
+  expect download(tab)[1..] == ["BOS-SEA,59,59,720,1,0.004,720"]
+  tab.type("Price checks a day", "6")
+  expect tab.texts(css(".schedule tbody td")).last() == "0.01"
+}
