@@ -1,6 +1,7 @@
 import test_tabs { BrowserTab, css, open_tab }
 import ../plain_plan
 import ../rules/invent { invent }
+import ../rules/network { Route }
 
 with test_tabs
 
@@ -135,4 +136,45 @@ test "a gain that's too small to round to a hundredth isn't shown as none" {
   expect download(tab)[1..] == ["BOS-SEA,59,59,720,1,0.004,720"]
   tab.type("Price checks a day", "6")
   expect tab.texts(css(".schedule tbody td")).last() == "0.01"
+}
+
+// Whether a reader would come away with this amount, and with more than nothing.
+fn reads_as(shown: Str, amount: F64) -> Bool {
+  if shown == "< 0.01" { return 0.0 < amount < 0.005 }
+  shown.to_float() is some(figure) and figure > 0.0 and figure.is_near(amount, 0.005)
+}
+
+// Each route's last day is quiet, so the amounts fall on both sides of what can be rounded.
+test "every gain reads as its amount, and nothing on the page is about a bound" {
+  set_time_limit(120s)
+  searches = invent(1)
+  tab = open_tab("/")
+  for route in Route.all {
+    focus_on_fare(tab, route.city, 59)
+    fare = plain_plan.fares(searches, [route], 59, 59)[0]
+    for budget in [1, 2, 23] {
+      tab.type("Price checks a day", "{budget}")
+      gains = tab.texts(css(".schedule tbody td:nth-child(5)"))
+      expect gains.size == Int(fare.surprises > 0.0)
+      expect gains.all(gain => reads_as(gain, fare.avoided_by(budget)))
+      expect not tab.has_text(css("body"), "about <")
+      expect tab.has_text(css(".budget-row"), "under") == (0.0 < fare.surprises < 0.05)
+    }
+
+    tab.click(route.city)
+  }
+}
+
+test "gains are sorted by their true amounts, and not by how they read" {
+  tab = open_tab("/")
+  tab.click("Seattle")
+  tab.click("Lisbon")
+  tab.type("Fewest days out", "45")
+  tab.type("Price checks a day", "28")
+  tab.click("Surprises avoided a day")
+
+  // These avoid 0.004, 0.008 and 0.013.
+  expect tab.texts(css(".schedule tbody td:nth-child(2)"))[..3]
+    == ["59 days out", "46 days out", "52 days out"]
+  expect tab.texts(css(".schedule tbody td:nth-child(5)"))[..3] == ["< 0.01", "0.01", "0.01"]
 }
