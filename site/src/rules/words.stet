@@ -19,9 +19,19 @@ pub fn signed_dollars(cents: Int) -> Text {
 }
 
 // An estimate that's too small to show is told apart from none at all.
+fn is_too_small(estimate: F64, unit: F64) -> Bool { 0.0 < estimate < unit / 2.0 }
+
 pub fn tenths(estimate: F64?) -> Text {
   known = estimate else return "unknown"
-  if 0.0 < known < 0.05 { "< 0.1" } else { known.to_fixed(1) }
+  if is_too_small(known, 0.1) { "< 0.1" } else { known.to_fixed(1) }
+}
+
+pub fn hundredths(estimate: F64) -> Text {
+  if is_too_small(estimate, 0.01) { "< 0.01" } else { estimate.to_fixed(2) }
+}
+
+pub fn roughly(estimate: F64) -> Text {
+  if is_too_small(estimate, 0.1) { "under 0.1" } else { "about {estimate.to_fixed(1)}" }
 }
 
 pub fn interval(minutes: Int) -> Text {

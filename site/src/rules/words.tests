@@ -17,5 +17,8 @@ test "a focus is named by its routes and its days" {
 test "estimates and intervals" {
   expect [0.0, 0.01, 12.34].map(number => tenths(number)) == ["0.0", "< 0.1", "12.3"]
   expect tenths(none) == "unknown"
+  expect [0.0, 0.000001, 0.004999, 0.005, 12.345678].map(hundredths)
+    == ["0.00", "< 0.01", "< 0.01", "0.01", "12.35"]
+  expect [0.049999, 0.05, 12.34].map(roughly) == ["under 0.1", "about 0.1", "about 12.3"]
   expect [45, 60, 206].map(minutes => interval(minutes)) == ["45 min", "1 h", "3 h 26 min"]
 }

@@ -1,7 +1,7 @@
 // The budget, and what it buys.
 import ../dashboard
 import ../planner
-import ../rules/words { percent, tenths }
+import ../rules/words { percent, roughly, tenths }
 import ./figure { Figure }
 import ./plan_map { PlanMap }
 import ./replay_panel { ReplayPanel }
@@ -74,7 +74,7 @@ view PlanFigures() {
   <Figure kind="planned" label="Surprises avoided" figure={tenths(planner.avoided)}>
     if planner.avoided is some(avoided) {
       if planner.surprises_today > 0.0 {
-        "of about {tenths(planner.surprises_today)} a day, or {percent(avoided / planner.surprises_today)}"
+        "of {roughly(planner.surprises_today)} a day, or {percent(avoided / planner.surprises_today)}"
       } else {
         "No rises were seen here"
       }

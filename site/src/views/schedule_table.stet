@@ -7,7 +7,7 @@ import ../planner
 import ../rules/focus { Days }
 import ../rules/risk { in_surprises }
 import ../rules/schedule { Line, schedule, to_csv }
-import ../rules/words { day_span, interval }
+import ../rules/words { day_span, hundredths, interval }
 
 data Row { route: Text, first: Int, last: Int, minutes: Int, checks: Int, avoided: F64 }
 Row is fields.Fields
@@ -59,7 +59,7 @@ pub view ScheduleTable() {
         match field {
           "first" => "{day_span(Days { first: row.first, last: row.last })}"
           "minutes" => "{interval(row.minutes)}"
-          "avoided" => "{row.avoided.to_fixed(2)}"
+          "avoided" => "{hundredths(row.avoided)}"
           else => "{@table.cell_text(row, field)}"
         }
       }
