@@ -127,3 +127,20 @@ test "surprises that are too few to round to a tenth are called under 0.1" {
   tab.type("Price checks a day", "1")
   expect tab.texts(css(".budget-row .detail"))[0] == "of under 0.1 a day, or 49.8%"
 }
+
+// How far up the plot the line for all surprises is, from 0 to 1.
+fn ceiling_height(tab: BrowserTab) -> F64 {
+  path = tab.attribute(css(".returns .ceiling"), "d") else panic("no line")
+  y = path.cut_last(' ').1?.to_float() else panic("not a number")
+  (264.0 - y) / 256.0
+}
+
+test "the chart of returns can be read for a quiet fare" {
+  tab = open_tab("/")
+  tab.click("Seattle")
+  tab.type("Fewest days out", "59")
+  tab.type("Price checks a day", "1")
+  expect ceiling_height(tab) > 0.5
+  expect tab.texts(css(".returns .y-tick")) == ["0", "0.002", "0.004", "0.006", "0.008"]
+  expect tab.texts(css(".returns .x-tick")) == ["0", "5", "10", "15", "20", "25"]
+}
