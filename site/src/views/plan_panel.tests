@@ -144,3 +144,27 @@ test "the chart of returns can be read for a quiet fare" {
   expect tab.texts(css(".returns .y-tick")) == ["0", "0.002", "0.004", "0.006", "0.008"]
   expect tab.texts(css(".returns .x-tick")) == ["0", "5", "10", "15", "20", "25"]
 }
+
+// These run from one rise in four weeks to hundreds a day. Washington's 21 to 40 days out have
+// exactly one surprise a day, which comes to a hair more when it's added up.
+test "all the surprises are in the chart's upper half, at the height that its axis gives them" {
+  set_time_limit(120s)
+  searches = invent(1)
+  tab = open_tab("/")
+  for route in [Route.new_york, :washington, :seattle, :lisbon] {
+    tab.click(route.city)
+    for (first, last) in [(0, 59), (21, 40), (40, 59), (50, 59), (57, 59), (57, 57)] {
+      tab.type("Most days out", "{last}")
+      tab.type("Fewest days out", "{first}")
+      surprises = plain_plan.fares(searches, [route], first, last).sum(it => it.surprises)
+      axis =
+        tab.texts(css(".returns .y-tick")).map(label => label.to_float() else panic("not a number"))
+      expect axis[0] == 0.0 and axis[1] > 0.0
+      for i, mark in axis { expect mark.is_near(F64(i) * axis[1], 0.000001) }
+      expect ceiling_height(tab).is_near(surprises / axis[axis.size - 1], 0.001)
+      expect 0.5 < ceiling_height(tab) <= 1.0
+    }
+
+    tab.click(route.city)
+  }
+}
