@@ -26,10 +26,11 @@ pub fn Plot.path(self, spots: [Spot]) -> Text {
   "M" + spots.map(spot => "{@x(spot.x)} {@y(spot.y)}").join("L")
 }
 
-// An axis from zero that's marked in round steps.
-pub data Scale { step: Int, steps: Int }
+// An axis from zero that's marked in round steps. `step` and `end()` count in the last of its
+// decimal `places`, so a step of 5 with two places is 0.05.
+pub data Scale { step: Int, steps: Int, places: Int = 0 }
 
-// The scale that reaches `largest` in the finest steps, using at most five of them.
+// The scale that reaches `largest` in the finest whole steps, using at most five of them.
 pub fn scale_for(largest: F64) -> Scale {
   var power = 1
   loop {
@@ -42,14 +43,33 @@ pub fn scale_for(largest: F64) -> Scale {
   }
 }
 
+// Like `scale_for`, but its steps are fractions if `largest` is no more than 1.
+pub fn fine_scale_for(largest: F64) -> Scale {
+  // A sum that should be exactly 1 can come to a hair more.
+  amount = largest.round_to(12)
+  if not (0.0 < amount <= 1.0) { return scale_for(largest) }
+
+  // Up to 2.5, five steps of a half would be finer than any whole step.
+  var places = 1
+  while shifted(amount, places) <= 2.5 { places += 1 }
+  Scale { ..scale_for(shifted(amount, places)), places }
+}
+
+fn shifted(value: F64, places: Int) -> F64 { value * F64(10.pow(places)) }
+
 pub fn Scale.end(self) -> Int { @step * @steps }
-pub fn Scale.place(self, value: F64) -> F64 { value / F64(@end()) }
+pub fn Scale.place(self, value: F64) -> F64 { shifted(value, @places) / F64(@end()) }
 
 pub fn Scale.ticks(self, unit: Str = "") -> List<Tick> {
   List.filled_by(@steps + 1, i => Tick {
     at: F64(i) / F64(@steps),
-    label: "{(i * @step).with_commas()}{unit}",
+    label: "{@label(i * @step)}{unit}",
   })
+}
+
+fn Scale.label(self, mark: Int) -> Text {
+  if @places == 0 or mark == 0 { return mark.with_commas() }
+  F64.from_decimal(mark, -@places).to_fixed(@places)
 }
 
 // Each of the `tips` belongs to an equal slice of the plot. The slices lie over all that's drawn,

@@ -3,7 +3,7 @@ import ../dashboard
 import ../planner
 import ../rules/risk { in_surprises }
 import ../rules/words { tenths }
-import ./chart { Chart, Spot, scale_for, tall_plot }
+import ./chart { Chart, Spot, fine_scale_for, scale_for, tall_plot }
 
 const samples = 50
 const another = 100
@@ -12,7 +12,7 @@ const another = 100
 pub view ReturnsChart(usual_end: Size) {
   live spent = planner.plan.checks.sum()
   live x_scale = scale_for(F64(min(max(usual_end, @spent), planner.ranking.checks.size)))
-  live y_scale = scale_for(planner.surprises_today)
+  live y_scale = fine_scale_for(planner.surprises_today)
   live budgets = List.filled_by(samples + 1, i => i * @x_scale.end() / samples)
   live fares = dashboard.focus.fares().size
   live planned = @budgets.map(budget => spot(budget, planner.ranking.avoided_with(budget)))
