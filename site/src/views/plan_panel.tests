@@ -168,3 +168,12 @@ test "all the surprises are in the chart's upper half, at the height that its ax
     tab.click(route.city)
   }
 }
+
+test "the largest budget shows in full" {
+  tab = open_tab("/")
+  tab.type("Price checks a day", "1,000,000,000")
+  for width in [1280, 390] {
+    tab.resize(width, 800)
+    expect not tab.overflows_horizontally(css("#budget"))
+  }
+}
