@@ -177,3 +177,27 @@ test "the largest budget shows in full" {
     expect not tab.overflows_horizontally(css("#budget"))
   }
 }
+
+// The widths are on each side of the one at which the field gets a row to itself.
+test "a budget shows in full however it's written, and leaves room for the slider" {
+  set_time_limit(120s)
+  tab = open_tab("/")
+  for budget in ["7", "888,888,888", "1000000000", "+0001000000000", "1,000,000,000.00"] {
+    tab.type("Price checks a day", budget)
+    expect tab.is_visible("Shared among the 600 fares in focus.")
+    for width in [320, 390, 992, 993, 1280, 1920] {
+      tab.resize(width, 800)
+      expect not tab.overflows_horizontally(css("#budget, .budget-row"))
+      (field, slider) = (tab.bounding_box(css("#budget")), tab.bounding_box("Budget slider"))
+      expect not field.overlaps(slider) and slider.width >= 80.0
+    }
+  }
+}
+
+test "the slider stays where it is while it sets the budget" {
+  tab = open_tab("/")
+  tab.type("Budget slider", "0")
+  before = tab.bounding_box("Budget slider")
+  tab.type("Budget slider", "3000")
+  expect tab.bounding_box("Budget slider") == before
+}
