@@ -52,3 +52,12 @@ test "a receipt tells one search's story" {
       == [if search.checkout?.is_booked == true { "Booked" } else { "Left" }]
   }
 }
+
+test "the first screen's five receipts have their rows level" {
+  tab = open_tab("/")
+  tab.resize(1280, 800)
+  for label in ["Displayed", "Final price"] {
+    heights = tab.bounding_boxes(css(".receipt dt", text: label)).map(box => box.y)
+    expect heights == List.filled(5, heights[0])
+  }
+}
