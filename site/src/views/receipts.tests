@@ -61,3 +61,30 @@ test "the first screen's five receipts have their rows level" {
     expect heights == List.filled(5, heights[0])
   }
 }
+
+// The widths give two to five receipts to a row, and include the narrowest that a receipt gets.
+// Seattle's last days have no search for some of the receipts.
+test "receipts that stand side by side have every row level, whatever wraps" {
+  set_time_limit(120s)
+  tab = open_tab("/")
+  for step in ["Show other searches", "Show other searches", "Seattle"] {
+    tab.click(step)
+    if step == "Seattle" { tab.type("Fewest days out", "59") }
+    for width in [470, 720, 940, 1180, 1280, 1920] {
+      tab.resize(width, 800)
+      cards = tab.bounding_boxes(css(".receipt"))
+      for part in [
+        ".flight", "small", "dl > :first-child", ".judged", ".extra", ".total", "footer",
+      ] {
+        // Each receipt's top, with the heights of this part's rows in it.
+        boxes = tab.bounding_boxes(css(".receipt {part}"))
+        found = cards
+          .map(card => (card.y, boxes.filter(box => box.overlaps(card)).map(box => box.y)))
+          .filter(((_, rows)) => not rows.is_empty())
+        for (top, rows) in found {
+          expect found.all(((other_top, other_rows)) => other_top != top or other_rows == rows)
+        }
+      }
+    }
+  }
+}
