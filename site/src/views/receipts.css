@@ -4,15 +4,21 @@
   gap: 1.1rem;
 }
 
+/* Neighbors share the rows for their five parts, so a line that wraps in one makes room in all. */
 .receipt {
-  display: flex;
-  flex-direction: column;
+  display: grid;
+  grid-row: span 5;
+  grid-template: subgrid / minmax(0, 1fr);
+  row-gap: 0;
   padding: 0.9rem 1.1rem;
   border: 1px solid var(--rule);
   border-radius: 12px;
   background: var(--panel);
   overflow: hidden;
 }
+
+.receipt > .muted { grid-row: 2 / -1 }
+small { text-wrap: balance }
 
 h3 {
   margin: -0.9rem -1.1rem 0.8rem;
@@ -27,7 +33,6 @@ h3 {
 
 dl {
   display: flex;
-  flex: 1;
   flex-direction: column;
   gap: 0.15rem;
   margin: 0.7rem 0;
