@@ -178,6 +178,7 @@ section > header {
 }
 
 .schedule { grid-template-rows: auto 1fr auto }
+.schedule hgroup { flex: 1 1 20rem }
 .schedule table :is(th, td) { background: var(--panel) }
 .schedule table tbody td { height: auto; padding-block: 0.35rem }
 

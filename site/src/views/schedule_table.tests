@@ -50,6 +50,13 @@ test "with no budget, the table says what to do and there's nothing to download"
   expect tab.is_disabled("Download CSV")
 }
 
+test "on a desktop, the download button is beside the note" {
+  tab = open_tab("/")
+  tab.resize(1280, 800)
+  note = tab.bounding_box(css(".schedule hgroup"))
+  expect tab.bounding_box("Download CSV").x >= note.x + note.width
+}
+
 test "a late page of a long schedule doesn't leave a short one blank" {
   tab = open_tab("/")
   tab.click("Next page")
