@@ -53,7 +53,7 @@ view Masthead() {
 // This stays in view, since every figure below it is about the searches that it names.
 view FocusBar() {
   <div class="focus-bar">
-    <p role="status">{focus_title(dashboard.focus)}</p>
+    <p role="status">{focus_title(dashboard.focus, dashboard.routes)}</p>
     <a class="wide-only" href="#plan">
       if planner.avoided is some(avoided) {
         "{planner.plan.checks.sum().with_noun("check", "checks")} a day would avoid {tenths(avoided)} surprises"

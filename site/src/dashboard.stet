@@ -1,5 +1,6 @@
 // The page's state: which searches were invented, and which of them are in focus.
 import ./rules/brush { Drag }
+import ./rules/destinations { invented_routes }
 import ./rules/focus { Days, Focus }
 import ./rules/network { DaysOut, Route }
 import ./rules/survey { Survey }
@@ -13,9 +14,11 @@ pub var focus = Focus {}
 var brushing: (Int, Drag)? = none
 
 pub live is_brushing = @brushing is not none
+pub live routes = invented_routes
 pub live searches = SearchLog.searches(@seed)
 pub live survey = Survey(@searches)
 pub live focused = @focus.select(@searches)
+pub live fares = @focus.fares(@routes.size)
 pub live total = tally(@focused)
 
 pub fn invent_again() { @seed += 1 }

@@ -1,6 +1,6 @@
 // A slow, plain count of the searches, which page tests compare with what the page shows. It
 // shares nothing with the page but the searches themselves.
-import ./rules/network { Route }
+import ./rules/destinations { Destination }
 import ./rules/search { Search }
 
 // The fare's move at each checkout, in cents.
@@ -30,8 +30,10 @@ pub fn headline_figures(searches: [Search]) -> List<Text> {
   ]
 }
 
-pub fn within(searches: [Search], routes: [Route], first: Int, last: Int) -> List<Search> {
-  searches.filter(it => routes.has(it.route) and it.days_out >= first and it.days_out <= last)
+pub fn within(searches: [Search], routes: [Destination], first: Int, last: Int) -> List<Search> {
+  searches.filter(
+    it => routes.any(city => Int(city) == it.route) and it.days_out >= first and it.days_out <= last
+  )
 }
 
 pub fn rises(searches: [Search]) -> Int { changes(searches).count(cents => cents > 0) }

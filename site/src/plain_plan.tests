@@ -1,10 +1,10 @@
 // A slow, plain planner, which page tests compare with the plan on the page. It hands out one check
 // at a time, to whichever fare gains most from it.
 import ./plain
-import ./rules/network { Route }
+import ./rules/destinations { Destination }
 import ./rules/search { Search }
 
-pub data Fare { route: Route, day: Int, surprises: F64, pace: F64, checks: Int = 0 }
+pub data Fare { route: Destination, day: Int, surprises: F64, pace: F64, checks: Int = 0 }
 
 fn stale(rises: F64) -> F64 { 1.0 - (1.0 - (-rises).exp()) / rises }
 
@@ -15,7 +15,7 @@ pub fn Fare.avoided_by(self, checks: Int) -> F64 {
 
 pub fn Fare.avoided(self) -> F64 { @avoided_by(@checks) }
 
-pub fn fares(searches: [Search], routes: [Route], first: Int, last: Int) -> List<Fare> {
+pub fn fares(searches: [Search], routes: [Destination], first: Int, last: Int) -> List<Fare> {
   var found = List<Fare>()
   for route in routes {
     on_route = plain.within(searches, [route], 0, 59)

@@ -15,15 +15,13 @@ live all_checks = Ranking(useful_checks(@all_risks))
 pub live ranking = @all_checks.within(dashboard.focus)
 pub live plan = Plan(@ranking, @budget.checks())
 
-live fares = dashboard.focus.fares()
-
-pub live surprises_today = @fares.sum(fare => @all_risks[fare].surprises)
-pub live unknown_fares = count_unknown(dashboard.survey, @fares)
-pub live is_known = @unknown_fares < @fares.size
+pub live surprises_today = dashboard.fares.sum(fare => @all_risks[fare].surprises)
+pub live unknown_fares = count_unknown(dashboard.survey, dashboard.fares)
+pub live is_known = @unknown_fares < dashboard.fares.size
 
 // The estimates leave out the unknown fares, and are none if that leaves nothing.
 pub live avoided = if_known(@plan.avoided.sum())
-pub live avoided_evenly = if_known(@ranking.avoided_evenly(@plan.budget, @fares.size))
+pub live avoided_evenly = if_known(@ranking.avoided_evenly(@plan.budget, dashboard.fares.size))
 
 fn if_known(millionths: Int) -> F64? {
   if @is_known { in_surprises(millionths) } else { none }

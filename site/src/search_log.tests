@@ -1,7 +1,7 @@
 // The page, shown searches that are written by hand. The invented ones give every fare checkouts.
 import test_tabs { BrowserTab, css, open_tab }
-import ./rules/network { Route }
-import ./rules/samples { left, moved }
+import ./rules/destinations { Destination }
+import ./rules/samples { denver, left, miami, moved }
 import ./rules/search { Checkout }
 
 data GivenSearches { all: List<Search> }
@@ -15,16 +15,16 @@ GivenSearches is SearchLog {
 fn sparse() -> GivenSearches {
   loaded = Checkout { final_price: 25_700, bags: 3500, seats: 1800, exchange: 400 }
   GivenSearches {
-    all: [left(), left(), left(), Search { ..left(route: :miami), checkout: loaded }]
-      + [30, -80, 0, 0].map(dollars => moved(dollars, route: :denver))
-      + List.filled(96, left(route: :denver)),
+    all: [left(), left(), left(), Search { ..left(route: miami), checkout: loaded }]
+      + [30, -80, 0, 0].map(dollars => moved(dollars, route: denver))
+      + List.filled(96, left(route: denver)),
   }
 }
 
 with test_tabs
 
 // A cell's shade and its tip.
-fn cell(tab: BrowserTab, map: Str, route: Route, day: Int) -> (Text?, Text?) {
+fn cell(tab: BrowserTab, map: Str, route: Destination, day: Int) -> (Text?, Text?) {
   target = css("{map} .fare-grid i:nth-child({Int(route) * 60 + day + 1})")
   (tab.attribute(target, "data-shade"), tab.attribute(target, "data-tip"))
 }
@@ -140,7 +140,7 @@ fn has_estimate(text: Str) -> Bool {
 test "the page estimates only what it has checkouts for, and says what that leaves out"
     with SearchLog = sparse() {
   set_time_limit(120s)
-  routes: List<Route> =
+  routes: List<Destination> =
     each([:london], [:miami], [:denver], [:london, :miami], [:seattle, :miami, :denver])
   tab = open_tab("/")
   for route in routes { tab.click(route.city) }

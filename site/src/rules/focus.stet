@@ -1,5 +1,5 @@
 // The routes and the days before departure that the person has chosen to look at.
-import ./network { DaysOut, FareId, Route, fare_id, last_day }
+import ./network { DaysOut, FareId, Route, RouteCount, fare_id, last_day }
 import ./search { Search }
 
 // Both ends are included.
@@ -17,9 +17,9 @@ pub fn Focus.has_route(self, route: Route) -> Bool { @picked.is_empty() or @pick
 
 pub fn Focus.has(self, route: Route, day: Int) -> Bool { @days.has(day) and @has_route(route) }
 
-pub fn Focus.routes(self) -> List<Route> {
+pub fn Focus.routes(self, route_count: RouteCount) -> List<Route> {
   claim every route: Route {
-    result.has(route) == (@picked.is_empty() or @picked.has(route))
+    result.has(route) == (route < route_count and (@picked.is_empty() or @picked.has(route)))
   }
 
   // No route is listed twice, even if it was picked twice.
@@ -27,11 +27,12 @@ pub fn Focus.routes(self) -> List<Route> {
     every earlier in 0..later { result[earlier] != result[later] }
   }
 
-  Route.all.filter(route => @has_route(route))
+  List<Route>.filled_by(route_count, route => route).filter(route => @has_route(route))
 }
 
-pub fn Focus.fares(self) -> List<FareId> {
-  @routes().flat_map(route => List.filled_by(@days.size(), i => fare_id(route, @days.first + i)))
+pub fn Focus.fares(self, route_count: RouteCount) -> List<FareId> {
+  @routes(route_count)
+    .flat_map(route => List.filled_by(@days.size(), i => fare_id(route, @days.first + i)))
 }
 
 pub fn Focus.is_everything(self) -> Bool { @picked.is_empty() and @days == all_days }

@@ -1,6 +1,6 @@
 // Finding the weeks in which a checkout is likeliest to meet a rise.
 import ./focus { Days, Focus }
-import ./network { Route, days_on_sale }
+import ./network { Route, days_on_sale, most_routes }
 import ./survey { Survey }
 
 // With fewer checkouts than this, a high share could easily be luck.
@@ -12,7 +12,7 @@ pub fn HotSpot.focus(self) -> Focus { Focus { picked: [@route], days: @days } }
 
 // The worst come first. A route is named only once, since its next worst week would overlap.
 pub fn hot_spots(counted: Survey, count: Size) -> List<HotSpot> {
-  var spots = Route.all.filter_map(route => worst_week(counted, route))
+  var spots = List.filled_by(most_routes, route => worst_week(counted, route)).filter_map(it => it)
   spots.sort_with((a, b) => a.share > b.share)
   spots.truncate(count)
   spots

@@ -1,4 +1,4 @@
-import ./samples { left, moved }
+import ./samples { denver, left, lisbon, london, miami, moved }
 import ./search { Search }
 
 fn checkouts(route: Route, day: Int, rises: Int, others: Int, dollars: Int = 0) -> List<Search> {
@@ -7,16 +7,16 @@ fn checkouts(route: Route, day: Int, rises: Int, others: Int, dollars: Int = 0) 
 }
 
 test "weeks are ranked by their share of rises, however many drops there were" {
-  searches = checkouts(:miami, 3, 50, 150)
-    + checkouts(:lisbon, 59, 40, 60, dollars: -90)
-    + checkouts(:denver, 9, 10, 90)
+  searches = checkouts(miami, 3, 50, 150)
+    + checkouts(lisbon, 59, 40, 60, dollars: -90)
+    + checkouts(denver, 9, 10, 90)
   expect hot_spots(Survey(searches), 2) == [
-    HotSpot { route: :lisbon, days: Days { first: 53, last: 59 }, share: 0.4 },
-    HotSpot { route: :miami, days: Days { first: 0, last: 6 }, share: 0.25 },
+    HotSpot { route: lisbon, days: Days { first: 53, last: 59 }, share: 0.4 },
+    HotSpot { route: miami, days: Days { first: 0, last: 6 }, share: 0.25 },
   ]
 }
 
 test "a week with few checkouts, or with no rises, isn't a hot spot" {
-  searches = checkouts(:london, 10, 99, 0) + List.filled(500, left()) + checkouts(:miami, 3, 0, 200)
+  searches = checkouts(london, 10, 99, 0) + List.filled(500, left()) + checkouts(miami, 3, 0, 200)
   expect hot_spots(Survey(searches), 3).is_empty()
 }

@@ -1,15 +1,17 @@
 // Inventing four weeks of searches. The same seed always gives the same shoppers.
 import random { Rng }
+import ./destinations { Destination }
 import ./market { Character, Market, character }
-import ./network { FareId, day_of, fare_count, minutes_a_day, route_of }
+import ./network { FareId, day_of, days_on_sale, minutes_a_day, route_of }
 import ./search { Checkout, Search }
 
 pub const days_logged = 28
+const invented_fares = Destination.all.size * days_on_sale
 const searches_a_day = 4000
 const checkout_share = 0.42
 
 pub fn invent(seed: Int) -> List<Search> {
-  invent_with_refreshes(seed, List.filled(fare_count, minutes_a_day))
+  invent_with_refreshes(seed, List.filled(invented_fares, minutes_a_day))
 }
 
 // `intervals` has the minutes between each fare's refreshes. They change the ages of the quotes
@@ -26,30 +28,33 @@ pub fn invent_with_refreshes(seed: Int, intervals: [Int]) -> List<Search> {
   searches
 }
 
+fn destination_of(fare: FareId) -> Destination { Destination.all[route_of(fare)] }
+
 // How many searches each fare gets.
 fn volumes(market: Market) -> List<Int> {
-  demands = List.filled_by(fare_count, fare => market.demand(route_of(fare), day_of(fare)))
+  demands =
+    List.filled_by(invented_fares, fare => market.demand(destination_of(fare), day_of(fare)))
   scale = F64(days_logged * searches_a_day) / demands.sum()
   demands.map(demand => whole(demand * scale))
 }
 
 fn invent_search(edit rng: Rng, market: Market, fare: FareId, interval: Int) -> Search {
   (route, days_out) = (route_of(fare), day_of(fare))
-  traits = character(route)
+  traits = character(destination_of(fare))
   quote_age = whole((rng.float() * F64(interval)).floor())
   late_premium = 1.0 + 0.7 * (-F64(days_out) / 9.0).exp()
   quoted = 100 * whole(traits.dollars * late_premium * (0.8 + 0.4 * rng.float()))
   search = Search { route, days_out, quote_age, quoted }
   if not rng.chance(checkout_share) { return search }
 
-  change = invent_change(edit rng, market, search)
+  change = invent_change(edit rng, market, destination_of(fare), search)
   Search { ..search, checkout: invent_checkout(edit rng, traits, quoted, change) }
 }
 
 // A quote is wrong if the fare last moved after the quote was made.
-fn invent_change(edit rng: Rng, market: Market, search: Search) -> Int {
-  days_since_move = exponential(edit rng) / market.changes_a_day(search.route, search.days_out)
-  is_upward = rng.chance(market.upward_share(search.route, search.days_out))
+fn invent_change(edit rng: Rng, market: Market, route: Destination, search: Search) -> Int {
+  days_since_move = exponential(edit rng) / market.changes_a_day(route, search.days_out)
+  is_upward = rng.chance(market.upward_share(route, search.days_out))
   fraction = min(0.02 + 0.11 * exponential(edit rng), 0.6)
   if days_since_move * F64(minutes_a_day) >= F64(search.quote_age) { return 0 }
 

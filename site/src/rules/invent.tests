@@ -16,7 +16,7 @@ test "the searches have every outcome, and extras that could be taken for a jump
 }
 
 test "quotes that are always fresh are never wrong, whatever is added to the bill" {
-  total = tally(invent_with_refreshes(1, List.filled(fare_count, 1)))
+  total = tally(invent_with_refreshes(1, List.filled(invented_fares, 1)))
   expect (total.rises, total.drops) == (0, 0)
   expect total.checkouts() == tally(invent(1)).checkouts()
 }

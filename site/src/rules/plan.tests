@@ -1,5 +1,6 @@
 import ./focus { Days }
 import ./risk { Risk, in_surprises, useful_checks }
+import ./samples { washington }
 
 fn sample() -> Ranking {
   Ranking([
@@ -25,7 +26,7 @@ test "no budget buys nothing, and a huge one only what's useful" {
 }
 
 test "a budget stays with the fares in focus" {
-  plan = Plan(sample().within(Focus { picked: [:washington], days: Days { first: 1, last: 5 } }), 3)
+  plan = Plan(sample().within(Focus { picked: [washington], days: Days { first: 1, last: 5 } }), 3)
   expect plan.checks[61] == 1 and plan.checks.sum() == 1
 }
 

@@ -1,5 +1,5 @@
 import ./network { fare_id }
-import ./samples { left, moved }
+import ./samples { left, london, moved }
 
 test "a fare that rises once a day is stale for 1/e of its shoppers" {
   risk = Risk(36_788, 100_000, 1)
@@ -19,7 +19,7 @@ test "for a fare that seldom rises, halving the interval halves the surprises" {
 test "neither drops nor unknown quotes change a fare's risk" {
   rises = [moved(30), moved(30)]
   usual = risks(Survey(rises + [moved(0), moved(0)]))
-  expect usual[fare_id(:london, 10)].surprises.is_near(2.0 / 3.0 / 28.0, 0.000001)
+  expect usual[fare_id(london, 10)].surprises.is_near(2.0 / 3.0 / 28.0, 0.000001)
   expect risks(Survey(rises + [moved(-30), moved(-90)])) == usual
   expect risks(Survey(rises + [moved(0), moved(0), left(), left()])) == usual
 }

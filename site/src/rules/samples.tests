@@ -1,8 +1,16 @@
 // Searches for tests, each of which was quoted at $200.
+import ./destinations { Destination }
 import ./network { DaysOut, QuoteAge, Route }
 import ./search { Checkout, Search }
 
-pub fn left(route: Route = :london, days_out: DaysOut = 10, age: QuoteAge = 60) -> Search {
+pub const washington = Destination.washington.route()
+pub const orlando = Destination.orlando.route()
+pub const miami = Destination.miami.route()
+pub const denver = Destination.denver.route()
+pub const london = Destination.london.route()
+pub const lisbon = Destination.lisbon.route()
+
+pub fn left(route: Route = london, days_out: DaysOut = 10, age: QuoteAge = 60) -> Search {
   Search { route, days_out, quote_age: age, quoted: 20_000 }
 }
 
@@ -10,7 +18,7 @@ pub fn left(route: Route = :london, days_out: DaysOut = 10, age: QuoteAge = 60) 
 pub fn moved(
   dollars: Int,
   is_booked: Bool = false,
-  route: Route = :london,
+  route: Route = london,
   days_out: DaysOut = 10,
   age: QuoteAge = 60,
 ) -> Search {

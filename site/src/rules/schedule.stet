@@ -2,7 +2,7 @@
 // line.
 import csv
 import ./focus { Days }
-import ./network { FareId, Route, day_of, fare_count, fare_id, minutes_a_day, route_of }
+import ./network { FareId, Route, RouteName, day_of, fare_count, fare_id, minutes_a_day, route_of }
 import ./plan { Plan, checks_made, interval_for, spaces_evenly }
 import ./risk { in_surprises }
 
@@ -100,7 +100,7 @@ fn Line.joined(self, next: Line) -> Line {
   }
 }
 
-pub fn to_csv(lines: [Line]) -> Text {
+pub fn to_csv(lines: [Line], names: [RouteName]) -> Text {
   var out = csv.Writer.for_programs(',')
   out.write_row([
     "route", "from_days_out", "to_days_out", "refresh_minutes", "checks_a_day",
@@ -108,7 +108,7 @@ pub fn to_csv(lines: [Line]) -> Text {
   ])
   for line in lines {
     out.write_row([
-      "BOS-{line.route.code}",
+      names[line.route].code(),
       "{line.days.first}",
       "{line.days.last}",
       "{line.minutes}",

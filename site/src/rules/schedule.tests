@@ -1,4 +1,5 @@
 import csv
+import ./destinations { Destination, invented_routes }
 import ./plan { Ranking }
 import ./risk { Check }
 
@@ -7,8 +8,10 @@ fn plan_for(fares: [Int]) -> Plan {
   Plan(Ranking(fares.map(fare => Check { fare, nth: 1, worth: 500_000 })), fares.size)
 }
 
+fn csv_for(plan: Plan) -> Text { to_csv(schedule(plan), invented_routes) }
+
 test "days share a line only if they're neighbors on one route, with one interval" {
-  expect to_csv(schedule(plan_for([0, 0, 1, 2, 3, 5, 59, 60]))).lines() == [
+  expect csv_for(plan_for([0, 0, 1, 2, 3, 5, 59, 60])).lines() == [
     "route,from_days_out,to_days_out,refresh_minutes,checks_a_day,surprises_avoided_a_day,check_at_minutes_after_daily_reload",
     "BOS-LGA,0,0,480,2,1.000,480 960",
     "BOS-LGA,1,3,720,3,1.500,720",
@@ -26,7 +29,7 @@ type NearbyFare = Int where 56 <= it <= 63
 test "the CSV gives each fare its own interval, once" (fares: List<NearbyFare>) {
   plan = plan_for(fares.first_items(23).map(fare => Int(fare)))
   var minutes = List.filled(120, 1440)
-  for row in to_csv(schedule(plan)).lines()[1..] {
+  for row in csv_for(plan).lines()[1..] {
     cells = row.split(',').list()
     route = ["BOS-LGA", "BOS-DCA"].find(cells[0]) else panic("not a route")
     [first, last, interval, checks] =
@@ -47,7 +50,8 @@ fn times_by_fare(file: Str) -> List<List<Int>> {
   var times = List.filled(fare_count, List<Int>())
   var rows = csv.named_reader(file, ',')
   while rows.next() {
-    route = Route.all.first_where(it => rows.get("route") == "BOS-{it.code}") else panic("no route")
+    route =
+      Destination.all.find_where(it => rows.get("route") == "BOS-{it.code}") else panic("no route")
     [first, last] = ["from_days_out", "to_days_out"].filter_map(name => rows.get(name)?.to_int())
       else panic("no days")
     listed = rows.get("check_at_minutes_after_daily_reload") else ""
@@ -69,7 +73,7 @@ test "the CSV alone makes each fare's checks on time, and no more than the budge
   }
 
   plan = Plan(Ranking(checks), budget)
-  times = times_by_fare(to_csv(schedule(plan)))
+  times = times_by_fare(csv_for(plan))
   expect times.sum(it => it.size) == min(Int(budget), checks.size)
   for fare, minutes in plan.intervals() {
     expect times[fare] == List.filled_by(plan.checks[fare], i => (i + 1) * minutes)

@@ -1,11 +1,12 @@
 // What mustn't sway the plan, tried all the way from the searches to the schedule that's
 // downloaded.
+import ./destinations { invented_routes }
 import ./focus { Focus }
 import ./invent { invent }
-import ./network { Route, fare_id }
+import ./network { fare_id }
 import ./plan { Plan, Ranking }
 import ./risk { risks, useful_checks }
-import ./samples { billed, left, moved }
+import ./samples { billed, left, london, miami, moved }
 import ./schedule { schedule, to_csv }
 import ./search { Checkout, Search }
 import ./survey { Survey }
@@ -16,7 +17,7 @@ fn plan_from(searches: [Search], budget: Size) -> Plan {
 
 fn advice(searches: [Search], budget: Size) -> (Plan, Text) {
   plan = plan_from(searches, budget)
-  (plan, to_csv(schedule(plan)))
+  (plan, to_csv(schedule(plan), invented_routes))
 }
 
 // Bills a checkout again with these extras and this move of the fare, in cents.
@@ -46,7 +47,7 @@ data Shopper {
 }
 
 fn Shopper.quote(self) -> Search {
-  left(route: if @is_miami { Route.miami } else { Route.london }, days_out: @day)
+  left(route: if @is_miami { miami } else { london }, days_out: @day)
 }
 
 test "extras, drops and unknown quotes leave the plan alone" (shoppers: List<Shopper>, budget: u8) {
@@ -97,5 +98,5 @@ test "a higher bill earns no check, and a rise earns them however it's hidden" {
 
   cheaper = billed(Checkout { final_price: 19_900, exchange: -600 })
   searches = [cheaper] + List.filled(50, moved(-90)) + List.filled(500, left())
-  expect plan_from(searches, 3).checks[fare_id(:london, 9)..=fare_id(:london, 11)] == [1, 1, 1]
+  expect plan_from(searches, 3).checks[fare_id(london, 9)..=fare_id(london, 11)] == [1, 1, 1]
 }

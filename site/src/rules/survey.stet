@@ -1,6 +1,8 @@
 // The searches counted fare by fare, which is what the map and the plan are made from.
 import ./focus { Days, Focus }
-import ./network { DaysOut, FareId, Route, day_of, fare_count, fare_id, last_day, route_of }
+import ./network {
+  DaysOut, FareId, Route, day_of, fare_count, fare_id, last_day, most_routes, route_of,
+}
 import ./search { Search }
 import ./tally { Tally, combine, parts_describe_the_whole, same_searches, tally_groups }
 
@@ -43,7 +45,7 @@ pub fn Survey.over(self, route: Route, days: Days) -> Tally {
 pub fn Survey.on_day(self, focus: Focus, day: DaysOut) -> Tally {
   claim result.describes(@searches, it => it.days_out == day and focus.has_route(it.route))
 
-  routes = focus.routes()
+  routes = focus.routes(most_routes)
   parts = routes.map(route => @by_fare[fare_id(route, day)])
   total = combine(parts)
   prove every i, route in routes {

@@ -1,5 +1,6 @@
 // How figures are put into words.
 import ./focus { Days, Focus, all_days }
+import ./network { RouteName }
 
 pub fn percent(share: F64?) -> Text {
   known = share else return "unknown"
@@ -44,16 +45,16 @@ pub fn day_span(days: Days) -> Text {
   "{days.first}–{days.last} days out"
 }
 
-pub fn focus_title(focus: Focus) -> Text {
+pub fn focus_title(focus: Focus, names: [RouteName]) -> Text {
   days = if focus.days == all_days { "any day" } else { day_span(focus.days) }
-  "{route_list(focus)}, {days}"
+  "{route_list(focus, names)}, {days}"
 }
 
-fn route_list(focus: Focus) -> Text {
+fn route_list(focus: Focus, names: [RouteName]) -> Text {
   if focus.picked.is_empty() { return "All routes" }
-  match focus.routes() {
-    [only] => only.city
-    [first, second] => "{first.city} and {second.city}"
+  match focus.routes(names.size) {
+    [only] => names[only].title()
+    [first, second] => "{names[first].title()} and {names[second].title()}"
     else => "{focus.picked.size} routes"
   }
 }

@@ -1,3 +1,6 @@
+import ./destinations { invented_routes }
+import ./samples { denver, london, miami }
+
 test "shares and money" {
   expect percent(0.12345) == "12.3%"
   expect percent(none) == "unknown"
@@ -5,13 +8,14 @@ test "shares and money" {
   expect [dollars(149), dollars(150), dollars(123_456_700)] == ["$1", "$2", "$1,234,567"]
 }
 
+fn title(focus: Focus) -> Text { focus_title(focus, invented_routes) }
+
 test "a focus is named by its routes and its days" {
-  expect focus_title(Focus {}) == "All routes, any day"
-  expect focus_title(Focus { picked: [:miami], days: Days { first: 1, last: 1 } })
-    == "Miami, 1 day out"
-  expect focus_title(Focus { picked: [:london, :miami], days: Days { first: 0, last: 6 } })
+  expect title(Focus {}) == "All routes, any day"
+  expect title(Focus { picked: [miami], days: Days { first: 1, last: 1 } }) == "Miami, 1 day out"
+  expect title(Focus { picked: [london, miami], days: Days { first: 0, last: 6 } })
     == "Miami and London, 0–6 days out"
-  expect focus_title(Focus { picked: [:london, :miami, :denver] }) == "3 routes, any day"
+  expect title(Focus { picked: [london, miami, denver] }) == "3 routes, any day"
 }
 
 test "estimates and intervals" {

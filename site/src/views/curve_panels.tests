@@ -1,7 +1,7 @@
 import test_tabs { BrowserTab, css, open_tab, role, wait }
 import ../plain
 import ../rules/invent { invent }
-import ../rules/network { Route }
+import ../rules/destinations { Destination }
 import ../rules/search { Search }
 
 with test_tabs
@@ -131,14 +131,14 @@ test "Tab goes on from the days to the figures of the first point" {
 // The curves are far apart for all the searches, cross for Chicago, and coincide for Seattle.
 test "every point gives its own figures, to the mouse and to the keyboard" {
   set_time_limit(120s)
-  (routes, first, last): (List<Route>, Int, Int) =
+  (routes, first, last): (List<Destination>, Int, Int) =
     each(([], 0, 59), ([:chicago], 3, 6), ([:seattle], 50, 51))
   tab = open_tab("/")
   for route in routes { tab.click(route.city) }
   tab.type("Fewest days out", "{first}")
   tab.type("Most days out", "{last}")
   searches =
-    plain.within(invent(1), if routes.is_empty() { Route.all } else { routes }, first, last)
+    plain.within(invent(1), if routes.is_empty() { Destination.all } else { routes }, first, last)
 
   var by_keyboard = List<Text>()
   tab.press_in("Most days out", "tab")

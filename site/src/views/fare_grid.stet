@@ -1,6 +1,6 @@
 // A grid with a cell for each fare: routes go down it, and days before departure go across.
 import ../rules/focus { Focus }
-import ../rules/network { day_of, days_on_sale, route_of }
+import ../rules/network { RouteName, day_of, days_on_sale, route_of }
 
 // `shade` runs from 0 to 5, and is none where nothing is known.
 pub data Cell { shade: Int?, tip: Text }
@@ -19,6 +19,16 @@ pub view FareGrid(cells: [Cell], focus: Focus, label: Str) {
       ></i>
     }
   </div>
+}
+
+// What a row of the grid is called. An invented route has its city beside it, if there's room.
+pub view RouteLabel(name: RouteName) {
+  if name.city is some(city) {
+    <b>{name.destination}</b>
+    <span class="wide-only">{city}</span>
+  } else {
+    <b>{name.code()}</b>
+  }
 }
 
 pub view DayAxis() {

@@ -2,17 +2,19 @@
 import ../dashboard
 import ../planner
 import ../rules/focus { Days }
-import ../rules/network { FareId, Route, day_of, fare_count, fare_id, last_day, route_of }
+import ../rules/network { FareId, RouteName, day_of, days_on_sale, fare_id, last_day, route_of }
 import ../rules/plan { interval_for }
 import ../rules/words { day_span, interval }
-import ./fare_grid { Cell, DayAxis, FareGrid, ShadeKey, shade_of }
+import ./fare_grid { Cell, DayAxis, FareGrid, RouteLabel, ShadeKey, shade_of }
 
 const check_steps = [1, 2, 3, 5, 11]
 const step_labels: List<Text> = ["day", "12 h", "8 h", "6 h or less", "4 h or less", "2 h or less"]
 
 pub view PlanMap() {
   live checks = planner.plan.checks
-  live cells = List.filled_by(fare_count, fare => cell_for(fare, @checks[fare]))
+  live cells = List.filled_by(dashboard.routes.size * days_on_sale, fare => {
+    cell_for(fare, dashboard.routes[route_of(fare)], @checks[fare])
+  })
 
   <section class="panel plan-map">
     <hgroup>
@@ -21,10 +23,8 @@ pub view PlanMap() {
     <div class="map">
       <div class="map-routes">
         <span></span>
-        for route in Route.all {
-          <span class="route-name">
-            <b>{route.code}</b><span class="wide-only">{route.city}</span>
-          </span>
+        for route, name in dashboard.routes key route {
+          <span class="route-name"><RouteLabel name={name}/></span>
         }
         <small>"Days out"</small>
       </div>
@@ -38,7 +38,7 @@ pub view PlanMap() {
       </div>
       <div class="map-figures">
         <small class="map-heading">"Checks"</small>
-        for route in Route.all {
+        for route in 0..dashboard.routes.size {
           <span class="route-checks">
             {@checks[fare_id(route, 0)..fare_id(route, last_day) + 1].sum().with_commas()}
           </span>
@@ -49,8 +49,8 @@ pub view PlanMap() {
   </section>
 }
 
-fn cell_for(fare: FareId, checks: Size) -> Cell {
-  place = "{route_of(fare).city}, {day_span(Days { first: day_of(fare), last: day_of(fare) })}"
+fn cell_for(fare: FareId, name: RouteName, checks: Size) -> Cell {
+  place = "{name.title()}, {day_span(Days { first: day_of(fare), last: day_of(fare) })}"
   advice = if checks == 0 {
     "only the daily reload"
   } else {

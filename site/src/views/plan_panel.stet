@@ -57,9 +57,7 @@ view BudgetField() {
     />
     <small id="budget-note" role="status" class.danger={planner.budget == :unreadable}>
       match planner.budget {
-        :exact(
-          _
-        ) => "Shared among the {dashboard.focus.fares().size.with_noun("fare", "fares")} in focus."
+        :exact(_) => "Shared among the {dashboard.fares.size.with_noun("fare", "fares")} in focus."
         :rounded_down(checks) => "Checks are whole, so that's {checks.with_commas()}."
         :unreadable => "Type a number from 0 to a billion, such as 600."
       }

@@ -2,7 +2,7 @@ import test_tabs { BrowserTab, css, open_tab }
 import ../plain
 import ../plain_plan
 import ../rules/invent { invent }
-import ../rules/network { Route }
+import ../rules/destinations { Destination }
 
 with test_tabs
 
@@ -15,14 +15,14 @@ fn checks_by_route(tab: BrowserTab) -> List<Int> {
 
 test "the plan is the one that a plain planner makes" {
   tab = open_tab("/")
-  fares = plain_plan.spend(plain_plan.fares(invent(1), Route.all, 0, 59), 600)
+  fares = plain_plan.spend(plain_plan.fares(invent(1), Destination.all, 0, 59), 600)
   (avoided, today) = (fares.sum(it => it.avoided()), fares.sum(it => it.surprises))
   expect figures(tab) == [avoided.to_fixed(1), fares.sum(it => it.avoided_by(1)).to_fixed(1), "600"]
   expect tab.is_visible(
     "of about {today.to_fixed(1)} a day, or {(100.0 * avoided / today).to_fixed(1)}%"
   )
   expect checks_by_route(tab)
-    == Route.all.map(route => fares.filter(it => it.route == route).sum(it => it.checks))
+    == Destination.all.map(route => fares.filter(it => it.route == route).sum(it => it.checks))
 
   gain = plain_plan.spend(fares, 100).sum(it => it.avoided()) - avoided
   expect tab.is_visible("Another 100 checks would avoid {gain.to_fixed(1)} more a day.")
@@ -79,7 +79,7 @@ test "the chart of returns passes through the plan and the even spread" {
   expect tab.texts(css(".returns .y-tick")).last() == "200"
 
   // A budget of 600 is a fifth of the way along the plot, which is 386 units wide and 256 high.
-  fares = plain_plan.spend(plain_plan.fares(invent(1), Route.all, 0, 59), 600)
+  fares = plain_plan.spend(plain_plan.fares(invent(1), Destination.all, 0, 59), 600)
   planned = (264.0 - 256.0 * fares.sum(it => it.avoided()) / 200.0).round_to(1)
   evenly = (264.0 - 256.0 * fares.sum(it => it.avoided_by(1)) / 200.0).round_to(1)
   ceiling = (264.0 - 256.0 * fares.sum(it => it.surprises) / 200.0).round_to(1)
@@ -92,7 +92,7 @@ test "the chart of returns passes through the plan and the even spread" {
 
 test "a fare with no rises nearby gets no checks" {
   tab = open_tab("/")
-  quiet = plain_plan.fares(invent(1), Route.all, 0, 59).first_where(it => it.surprises == 0.0)
+  quiet = plain_plan.fares(invent(1), Destination.all, 0, 59).first_where(it => it.surprises == 0.0)
     else panic("every fare rose")
   tab.click(quiet.route.city)
   tab.type("Fewest days out", "{quiet.day}")
@@ -151,7 +151,7 @@ test "all the surprises are in the chart's upper half, at the height that its ax
   set_time_limit(120s)
   searches = invent(1)
   tab = open_tab("/")
-  for route in [Route.new_york, :washington, :seattle, :lisbon] {
+  for route in [Destination.new_york, :washington, :seattle, :lisbon] {
     tab.click(route.city)
     for (first, last) in [(0, 59), (21, 40), (40, 59), (50, 59), (57, 59), (57, 57)] {
       tab.type("Most days out", "{last}")

@@ -32,7 +32,9 @@ pub view Receipts() {
 }
 
 view Receipt(search: Search) {
-  <p class="flight">"BOS"<Icon name={icons.plane}/>{search.route.code}</p>
+  name = dashboard.routes[search.route]
+
+  <p class="flight">{name.origin}<Icon name={icons.plane}/>{name.destination}</p>
   <small>
     "{search.days_out.with_noun("day", "days")} out, quote {interval(search.quote_age)} old"
   </small>

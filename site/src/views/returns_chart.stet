@@ -14,7 +14,7 @@ pub view ReturnsChart(usual_end: Size) {
   live x_scale = scale_for(F64(min(max(usual_end, @spent), planner.ranking.checks.size)))
   live y_scale = fine_scale_for(planner.surprises_today)
   live budgets = List.filled_by(samples + 1, i => i * @x_scale.end() / samples)
-  live fares = dashboard.focus.fares().size
+  live fares = dashboard.fares.size
   live planned = @budgets.map(budget => spot(budget, planner.ranking.avoided_with(budget)))
   live evenly = @budgets.map(budget => spot(budget, planner.ranking.avoided_evenly(budget, @fares)))
   live chosen = spot(@spent, planner.plan.avoided.sum())

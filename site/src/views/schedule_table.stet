@@ -3,8 +3,10 @@ import browser
 import fields
 import icons { Icon }
 import extra/data_table { column }
+import ../dashboard
 import ../planner
 import ../rules/focus { Days }
+import ../rules/network { RouteName }
 import ../rules/risk { in_surprises }
 import ../rules/schedule { Line, schedule, to_csv }
 import ../rules/words { day_span, hundredths, interval }
@@ -24,7 +26,7 @@ pub view ScheduleTable() {
     column("avoided", "Surprises avoided a day"),
   ]
   live table = data_table.table(
-    @lines.map(line => row_for(line)),
+    @lines.map(line => row_for(line, dashboard.routes[line.route])),
     row => "{row.route} {row.first}",
     @columns,
     @query,
@@ -44,7 +46,7 @@ pub view ScheduleTable() {
       <button
         class="small"
         disabled={@lines.is_empty()}
-        on.click={Files.download(File([to_csv(@lines)], "refresh-schedule.csv"))}
+        on.click={Files.download(File([to_csv(@lines, dashboard.routes)], "refresh-schedule.csv"))}
       >
         <Icon name={icons.download}/>"Download CSV"
       </button>
@@ -68,9 +70,9 @@ pub view ScheduleTable() {
   </section>
 }
 
-fn row_for(line: Line) -> Row {
+fn row_for(line: Line, name: RouteName) -> Row {
   Row {
-    route: line.route.city,
+    route: name.title(),
     first: line.days.first,
     last: line.days.last,
     minutes: line.minutes,

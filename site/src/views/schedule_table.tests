@@ -1,7 +1,7 @@
 import test_tabs { BrowserTab, css, open_tab }
 import ../plain_plan
 import ../rules/invent { invent }
-import ../rules/network { Route }
+import ../rules/destinations { Destination }
 
 with test_tabs
 
@@ -156,7 +156,7 @@ test "every gain reads as its amount, and nothing on the page is about a bound" 
   set_time_limit(120s)
   searches = invent(1)
   tab = open_tab("/")
-  for route in Route.all {
+  for route in Destination.all {
     focus_on_fare(tab, route.city, 59)
     fare = plain_plan.fares(searches, [route], 59, 59)[0]
     for budget in [1, 2, 23] {

@@ -1,17 +1,19 @@
 // The map of where fares go stale, which is also where the person picks what to look at.
 import ../dashboard
 import ../rules/hot_spots { hot_spots }
-import ../rules/network { FareId, Route, day_of, days_on_sale, fare_count, route_of }
+import ../rules/network { FareId, Route, RouteName, day_of, days_on_sale, route_of }
 import ../rules/survey { Survey, pool_around }
 import ../rules/words { day_span, percent }
 import ./day_brush { DayBrush, DaySlider }
-import ./fare_grid { Cell, DayAxis, FareGrid, ShadeKey, shade_of }
+import ./fare_grid { Cell, DayAxis, FareGrid, RouteLabel, ShadeKey, shade_of }
 
 const percent_steps = [3, 6, 12, 20, 30]
 const step_labels: List<Text> = ["under 3%"] + percent_steps.map(step => "{step}%+")
 
 pub view StaleMap() {
-  live cells = List.filled_by(fare_count, fare => cell_for(dashboard.survey, fare))
+  live cells = List.filled_by(dashboard.routes.size * days_on_sale, fare => {
+    cell_for(dashboard.survey, fare, dashboard.routes[route_of(fare)])
+  })
 
   <section class="panel stale-map">
     <hgroup>
@@ -22,7 +24,7 @@ pub view StaleMap() {
     <div class="map">
       <div class="map-routes" role="group" aria-label="Routes">
         <small class="map-heading">"Rises by day"</small>
-        for route in Route.all { <RouteButton route={route}/> }
+        for route, name in dashboard.routes key route { <RouteButton route={route} name={name}/> }
         <small>"Days out"</small>
       </div>
       <div>
@@ -39,7 +41,7 @@ pub view StaleMap() {
       </div>
       <div class="map-figures">
         <small class="map-heading">"Rose"</small>
-        for route in Route.all {
+        for route in 0..dashboard.routes.size {
           <span class="route-share" class.muted={not dashboard.focus.has_route(route)}>
             {percent(dashboard.survey.over(route, dashboard.focus.days).rise_share())}
           </span>
@@ -65,22 +67,21 @@ view HotSpots() {
         aria-pressed={dashboard.focus == spot.focus()}
         on.click={dashboard.show(spot.focus())}
       >
-        "{spot.route.city}, {day_span(spot.days)} "
+        "{dashboard.routes[spot.route].title()}, {day_span(spot.days)} "
         <b>{percent(spot.share)}</b>
       </button>
     }
   </div>
 }
 
-view RouteButton(route: Route) {
+view RouteButton(route: Route, name: RouteName) {
   <button
     class="plain route"
-    aria-label={route.city}
+    aria-label={name.title()}
     aria-pressed={dashboard.focus.picked.has(route)}
     on.click={dashboard.toggle_route(route)}
   >
-    <b>{route.code}</b>
-    <span class="wide-only">{route.city}</span>
+    <RouteLabel name={name}/>
   </button>
 }
 
@@ -101,9 +102,9 @@ view RisesByDay() {
   </div>
 }
 
-fn cell_for(counted: Survey, fare: FareId) -> Cell {
+fn cell_for(counted: Survey, fare: FareId, name: RouteName) -> Cell {
   pool = counted.pooled(fare)
-  place = "{route_of(fare).city}, {day_span(pool_around(day_of(fare)))}"
+  place = "{name.title()}, {day_span(pool_around(day_of(fare)))}"
   rose = pool.rise_percent()
     else return Cell { shade: none, tip: "{place}: no checkouts, so unknown" }
   Cell {

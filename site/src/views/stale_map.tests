@@ -1,5 +1,6 @@
 import test_tabs { css, open_tab, role }
 import ../plain
+import ../rules/destinations { Destination }
 import ../rules/invent { invent }
 
 with test_tabs
@@ -27,17 +28,18 @@ test "clicking routes narrows the figures, and clicking them again widens them" 
 test "each route has its own share of rises" {
   tab = open_tab("/")
   searches = invent(1)
-  expect tab.texts(css(".route-share"))
-    == Route.all.map(route => plain.headline_figures(plain.within(searches, [route], 0, 59))[0])
+  expect tab.texts(css(".route-share")) == Destination.all.map(
+    route => plain.headline_figures(plain.within(searches, [route], 0, 59))[0]
+  )
 }
 
 test "a cell is shaded by the checkouts of the days around it" {
   tab = open_tab("/")
   searches = invent(1)
   for (route, day, first, last) in [
-    (Route.new_york, 0, 0, 1),
-    (Route.miami, 20, 18, 22),
-    (Route.lisbon, 59, 55, 59),
+    (Destination.new_york, 0, 0, 1),
+    (Destination.miami, 20, 18, 22),
+    (Destination.lisbon, 59, 55, 59),
   ] {
     cell = css(".stale-map .fare-grid i:nth-child({Int(route) * 60 + day + 1})")
     pool = plain.within(searches, [route], first, last)
@@ -64,7 +66,7 @@ test "the worst week is one click away, and its share is the one that was promis
   tab = open_tab("/")
   searches = invent(1)
   var worst: (F64, Text, Text) = (0.0, "", "")
-  for route in Route.all {
+  for route in Destination.all {
     on_route = plain.within(searches, [route], 0, 59)
     for first in 0..54 {
       week = plain.within(on_route, [route], first, first + 6)
