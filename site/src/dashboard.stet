@@ -2,6 +2,7 @@
 import ./rules/brush { Drag }
 import ./rules/destinations { invented_routes }
 import ./rules/focus { Days, Focus }
+import ./rules/invent { days_logged }
 import ./rules/network { DaysOut, Route }
 import ./rules/survey { Survey }
 import ./rules/tally { tally }
@@ -15,6 +16,7 @@ var brushing: (Int, Drag)? = none
 
 pub live is_brushing = @brushing is not none
 pub live routes = invented_routes
+pub live dates = days_logged
 pub live searches = SearchLog.searches(@seed)
 pub live survey = Survey(@searches)
 pub live focused = @focus.select(@searches)

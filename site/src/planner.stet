@@ -9,8 +9,8 @@ pub var typed_budget = "600"
 pub live budget = read_budget(@typed_budget)
 
 // All the checks are ranked once, so brushing only has to filter them.
-live all_risks = risks(dashboard.survey)
-live all_checks = Ranking(useful_checks(@all_risks))
+live all_risks = risks(dashboard.survey, dashboard.dates)
+live all_checks = Ranking(useful_checks(@all_risks, dashboard.dates))
 
 pub live ranking = @all_checks.within(dashboard.focus)
 pub live plan = Plan(@ranking, @budget.checks())
@@ -23,8 +23,8 @@ pub live is_known = @unknown_fares < dashboard.fares.size
 pub live avoided = if_known(@plan.avoided.sum())
 pub live avoided_evenly = if_known(@ranking.avoided_evenly(@plan.budget, dashboard.fares.size))
 
-fn if_known(millionths: Int) -> F64? {
-  if @is_known { in_surprises(millionths) } else { none }
+fn if_known(parts: Int) -> F64? {
+  if @is_known { in_surprises(parts, dashboard.dates) } else { none }
 }
 
 pub fn set_budget(typed: Str) { @typed_budget = typed }

@@ -47,7 +47,7 @@ test "no other way of dividing a budget among three fares avoids more" (
   c: u8,
   budget: SmallBudget,
 ) {
-  fares = [Risk(a, 300, 3), Risk(b, 2000, 3), Risk(c, 255, 5)]
+  fares = [Risk(a, 300, 3, 28), Risk(b, 2000, 3, 28), Risk(c, 255, 5, 28)]
   var least_left = F64.infinity()
   for x in 0..=budget {
     for y in 0..=budget - x {
@@ -58,7 +58,7 @@ test "no other way of dividing a budget among three fares avoids more" (
     }
   }
 
-  avoided = in_surprises(Plan(Ranking(useful_checks(fares)), budget).avoided.sum())
+  avoided = in_surprises(Plan(Ranking(useful_checks(fares, 28)), budget).avoided.sum(), 28)
   expect avoided.is_near(fares.sum(risk => risk.surprises) - least_left, 0.00001)
 }
 
@@ -68,8 +68,8 @@ test "each fare is credited with what its interval avoids, and is refreshed at m
   budget: u8,
 ) {
   fares =
-    counts.first_items(fare_count).map(((rises, others)) => Risk(rises, Int(rises) + others, 3))
-  plan = Plan(Ranking(useful_checks(fares)), budget)
+    counts.first_items(fare_count).map(((rises, others)) => Risk(rises, Int(rises) + others, 3, 28))
+  plan = Plan(Ranking(useful_checks(fares, 28)), budget)
   intervals = plan.intervals()
   for fare, risk in fares {
     var made = 0
@@ -77,7 +77,7 @@ test "each fare is credited with what its interval avoids, and is refreshed at m
     expect intervals[fare] >= 60
 
     // Each of up to 23 checks is rounded to the nearest millionth.
-    expect in_surprises(plan.avoided[fare])
+    expect in_surprises(plan.avoided[fare], 28)
       .is_near(risk.surprises - risk.surprises_with(made), 0.000012)
   }
 }

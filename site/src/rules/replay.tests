@@ -13,11 +13,11 @@ test "the estimate of surprises avoided is within 6% of what a replay finds" {
   set_time_limit(120s)
   seed = each(1..=4)
   searches = invent(seed)
-  ranking = Ranking(useful_checks(risks(Survey(searches))))
+  ranking = Ranking(useful_checks(risks(Survey(searches), days_logged), days_logged))
   for budget in [100, 600, 3000] {
     plan = Plan(ranking, budget)
     after = Trial { seed, focus: Focus {}, intervals: plan.intervals() }.run()
     avoided = F64(tally(searches).rises - after.rises) / F64(days_logged)
-    expect in_surprises(plan.avoided.sum()).is_near(avoided, 0.06 * avoided)
+    expect in_surprises(plan.avoided.sum(), days_logged).is_near(avoided, 0.06 * avoided)
   }
 }

@@ -2,7 +2,6 @@
 //
 // A surprise is a checkout that meets a rise. The model is that rises come at random at a steady
 // pace, and that shoppers arrive evenly between two refreshes.
-import ./invent { days_logged }
 import ./network { FareId, day_of, fare_count }
 import ./search { Search }
 import ./survey { Survey, is_pooled_with, pool_around }
@@ -10,16 +9,19 @@ import ./survey { Survey, is_pooled_with, pool_around }
 // With the daily reload, this many checks refresh a fare every hour.
 pub const most_checks = 23
 
+// How many dates the searches were made on. Every figure "a day" is over these.
+pub type DateCount = Int where it >= 1
+
 // `surprises` is how many a day there are with only the daily reload, and `pace` is how many times
 // a day the fare rises.
 pub data Risk { surprises: F64, pace: F64 }
 
 // This is told nothing about drops or unknown quotes, so neither can offset a rise.
-pub fn Risk.new(rises: Int, checkouts: Int, fares_pooled: Int) -> Risk {
+pub fn Risk.new(rises: Int, checkouts: Int, fares_pooled: Int, dates: DateCount) -> Risk {
   if rises == 0 { return Risk { surprises: 0.0, pace: 0.0 } }
 
   Risk {
-    surprises: F64(rises) / F64(fares_pooled * days_logged),
+    surprises: F64(rises) / F64(fares_pooled * dates),
     pace: pace_for(F64(rises) / F64(checkouts)),
   }
 }
@@ -33,7 +35,7 @@ pub spec fn pooled_checkouts(searches: [Search], fare: FareId) -> Int {
   searches.count(it => is_pooled_with(it, fare) and it.checkout is not none)
 }
 
-pub fn risks(counted: Survey) -> List<Risk> {
+pub fn risks(counted: Survey, dates: DateCount) -> List<Risk> {
   claim result.size == fare_count
   claim every fare in 0..fare_count {
     identical(
@@ -42,13 +44,14 @@ pub fn risks(counted: Survey) -> List<Risk> {
         pooled_rises(counted.searches, fare),
         pooled_checkouts(counted.searches, fare),
         pool_around(day_of(fare)).size(),
+        dates,
       ),
     )
   }
 
   List.filled_by(fare_count, fare => {
     pool = counted.pooled(fare)
-    Risk(pool.rises, pool.checkouts(), pool_around(day_of(fare)).size())
+    Risk(pool.rises, pool.checkouts(), pool_around(day_of(fare)).size(), dates)
   })
 }
 
@@ -79,10 +82,14 @@ fn pace_for(share: F64) -> F64 {
   high
 }
 
-// The surprises that a check avoids are counted in millionths, so that they add up exactly.
+// The surprises that a check avoids are counted in whole parts, so that they add up exactly.
 pub type Worth = Int where 0 <= it <= 1_000_000_000_000
 
-pub fn in_surprises(millionths: Int) -> F64 { F64(millionths) / 1_000_000.0 }
+// A part is a millionth for up to four weeks. In a longer log one rise comes to less a day, so the
+// parts are finer, or a check that's worth making would be rounded to nothing.
+fn parts_in_a_surprise(dates: DateCount) -> F64 { 1_000_000.0 * F64(dates.ceil_div(28)) }
+
+pub fn in_surprises(parts: Int, dates: DateCount) -> F64 { F64(parts) / parts_in_a_surprise(dates) }
 
 // A check that could be made every day. `nth` is 1 for its fare's first check.
 pub data Check { fare: FareId, nth: Int, worth: Worth }
@@ -94,7 +101,7 @@ pub spec fn stays_hourly(checks: [Check]) -> Bool {
 
 // Every check that would avoid anything. A fare's later checks are worth less than its earlier
 // ones.
-pub fn useful_checks(by_fare: [Risk]) -> List<Check> {
+pub fn useful_checks(by_fare: [Risk], dates: DateCount) -> List<Check> {
   claim stays_hourly(result)
 
   var checks = List<Check>()
@@ -106,7 +113,8 @@ pub fn useful_checks(by_fare: [Risk]) -> List<Check> {
       }
 
       avoided = risk.surprises_with(nth - 1) - risk.surprises_with(nth)
-      worth = (avoided * 1_000_000.0).round().to_int() else panic("an estimate is finite")
+      worth =
+        (avoided * parts_in_a_surprise(dates)).round().to_int() else panic("an estimate is finite")
       if worth > 0 { checks.push(Check { fare, nth, worth }) }
     }
   }
@@ -114,11 +122,12 @@ pub fn useful_checks(by_fare: [Risk]) -> List<Check> {
   checks
 }
 
-// However many shoppers leave before checkout, and wherever they do, every risk stays as it was.
-pub proof fn unknown_quotes_change_no_risk(a: Survey, b: Survey) {
+// However many shoppers leave before checkout, and wherever they do, every risk over the same
+// number of dates stays as it was.
+pub proof fn unknown_quotes_change_no_risk(a: Survey, b: Survey, dates: DateCount) {
   require a.searches.filter(it => it.checkout is not none)
     == b.searches.filter(it => it.checkout is not none)
-  claim identical(risks(a), risks(b))
+  claim identical(risks(a, dates), risks(b, dates))
 
   prove every fare in 0..fare_count {
     pooled_rises(a.searches, fare) == pooled_rises(b.searches, fare)
@@ -138,10 +147,10 @@ proof fn only_checkouts_are_pooled(searches: [Search], fare: FareId) {
 
 // A drop of any size leaves every risk as a held fare would. So does any change of bags, seats or
 // currency, since that changes no outcome.
-pub proof fn only_rises_change_a_risk(a: Survey, b: Survey) {
+pub proof fn only_rises_change_a_risk(a: Survey, b: Survey, dates: DateCount) {
   require a.searches.size == b.searches.size
   require every i, search in a.searches { rises_alike(search, b.searches[i]) }
-  claim identical(risks(a), risks(b))
+  claim identical(risks(a, dates), risks(b, dates))
 }
 
 spec fn rises_alike(a: Search, b: Search) -> Bool {

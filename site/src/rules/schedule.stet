@@ -4,7 +4,7 @@ import csv
 import ./focus { Days }
 import ./network { FareId, Route, RouteName, day_of, fare_count, fare_id, minutes_a_day, route_of }
 import ./plan { Plan, checks_made, interval_for, spaces_evenly }
-import ./risk { in_surprises }
+import ./risk { DateCount, in_surprises }
 
 // `checks` and `avoided` are for a day, over all of the line's fares.
 pub data Line { route: Route, days: Days, minutes: Int, checks: Int, avoided: Int }
@@ -100,7 +100,7 @@ fn Line.joined(self, next: Line) -> Line {
   }
 }
 
-pub fn to_csv(lines: [Line], names: [RouteName]) -> Text {
+pub fn to_csv(lines: [Line], names: [RouteName], dates: DateCount) -> Text {
   var out = csv.Writer.for_programs(',')
   out.write_row([
     "route", "from_days_out", "to_days_out", "refresh_minutes", "checks_a_day",
@@ -113,10 +113,15 @@ pub fn to_csv(lines: [Line], names: [RouteName]) -> Text {
       "{line.days.last}",
       "{line.minutes}",
       "{line.checks}",
-      in_surprises(line.avoided).to_fixed(3),
+      written_gain(in_surprises(line.avoided, dates)),
       line.check_times().map(time => "{time}").join(" "),
     ])
   }
 
   out.take_text()
+}
+
+fn written_gain(surprises: F64) -> Text {
+  usual = surprises.to_fixed(3)
+  if usual == "0.000" { surprises.to_fixed(6) } else { usual }
 }

@@ -8,7 +8,7 @@ fn plan_for(fares: [Int]) -> Plan {
   Plan(Ranking(fares.map(fare => Check { fare, nth: 1, worth: 500_000 })), fares.size)
 }
 
-fn csv_for(plan: Plan) -> Text { to_csv(schedule(plan), invented_routes) }
+fn csv_for(plan: Plan) -> Text { to_csv(schedule(plan), invented_routes, 28) }
 
 test "days share a line only if they're neighbors on one route, with one interval" {
   expect csv_for(plan_for([0, 0, 1, 2, 3, 5, 59, 60])).lines() == [
@@ -79,4 +79,12 @@ test "the CSV alone makes each fare's checks on time, and no more than the budge
     expect times[fare] == List.filled_by(plan.checks[fare], i => (i + 1) * minutes)
     expect times[fare].all(time => 0 < time < 24 * 60)
   }
+}
+
+test written_gain {
+  0.000001 => "0.000001"
+  0.000139 => "0.000139"
+  0.000499 => "0.000499"
+  0.0005   => "0.001"
+  1.0004   => "1.000"
 }

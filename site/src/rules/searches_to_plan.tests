@@ -12,12 +12,12 @@ import ./search { Checkout, Search }
 import ./survey { Survey }
 
 fn plan_from(searches: [Search], budget: Size) -> Plan {
-  Plan(Ranking(useful_checks(risks(Survey(searches)))).within(Focus {}), budget)
+  Plan(Ranking(useful_checks(risks(Survey(searches), 28), 28)).within(Focus {}), budget)
 }
 
 fn advice(searches: [Search], budget: Size) -> (Plan, Text) {
   plan = plan_from(searches, budget)
-  (plan, to_csv(schedule(plan), invented_routes))
+  (plan, to_csv(schedule(plan), invented_routes, 28))
 }
 
 // Bills a checkout again with these extras and this move of the fare, in cents.

@@ -22,7 +22,10 @@ pub view ReturnsChart(usual_end: Size) {
   live gain = planner.ranking.avoided_with(@spent + another) - planner.plan.avoided.sum()
 
   fn spot(budget: Int, avoided: Int) -> Spot {
-    Spot { x: @x_scale.place(F64(budget)), y: @y_scale.place(in_surprises(avoided)) }
+    Spot {
+      x: @x_scale.place(F64(budget)),
+      y: @y_scale.place(in_surprises(avoided, dashboard.dates)),
+    }
   }
 
   <section class="panel returns">
@@ -38,7 +41,7 @@ pub view ReturnsChart(usual_end: Size) {
         } else if @gain == 0 {
           "Every fare here with rises is already refreshed hourly."
         } else {
-          "Another {another} checks would avoid {tenths(in_surprises(@gain))} more a day."
+          "Another {another} checks would avoid {tenths(in_surprises(@gain, dashboard.dates))} more a day."
         }
       </p>
     </hgroup>

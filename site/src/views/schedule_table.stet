@@ -7,7 +7,7 @@ import ../dashboard
 import ../planner
 import ../rules/focus { Days }
 import ../rules/network { RouteName }
-import ../rules/risk { in_surprises }
+import ../rules/risk { DateCount, in_surprises }
 import ../rules/schedule { Line, schedule, to_csv }
 import ../rules/words { day_span, hundredths, interval }
 
@@ -26,7 +26,7 @@ pub view ScheduleTable() {
     column("avoided", "Surprises avoided a day"),
   ]
   live table = data_table.table(
-    @lines.map(line => row_for(line, dashboard.routes[line.route])),
+    @lines.map(line => row_for(line, dashboard.routes[line.route], dashboard.dates)),
     row => "{row.route} {row.first}",
     @columns,
     @query,
@@ -46,7 +46,9 @@ pub view ScheduleTable() {
       <button
         class="small"
         disabled={@lines.is_empty()}
-        on.click={Files.download(File([to_csv(@lines, dashboard.routes)], "refresh-schedule.csv"))}
+        on.click={Files.download(
+          File([to_csv(@lines, dashboard.routes, dashboard.dates)], "refresh-schedule.csv")
+        )}
       >
         <Icon name={icons.download}/>"Download CSV"
       </button>
@@ -70,13 +72,13 @@ pub view ScheduleTable() {
   </section>
 }
 
-fn row_for(line: Line, name: RouteName) -> Row {
+fn row_for(line: Line, name: RouteName, dates: DateCount) -> Row {
   Row {
     route: name.title(),
     first: line.days.first,
     last: line.days.last,
     minutes: line.minutes,
     checks: line.checks,
-    avoided: in_surprises(line.avoided),
+    avoided: in_surprises(line.avoided, dates),
   }
 }
