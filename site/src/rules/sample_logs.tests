@@ -1,0 +1,40 @@
+// Search logs for tests.
+import time
+
+pub const header =
+  "search_date,route,days_out,quote_age_minutes,quoted,final_price,bags,seats,exchange,booked"
+
+// These are the rows of the log in README.md.
+pub const small_rows: List<Text> = [
+  "2027-01-04,JFK-LAX,0,900,200,230,,,,no",
+  "2027-01-04,JFK-LAX,0,60,200.10,270.40,35.10,35.20,,yes",
+  "2027-01-04,JFK-LAX,1,600,200,225,35,,,yes",
+  "2027-01-07,JFK-LAX,1,1439,200,196.5,,,-3.50,yes",
+  "2027-01-07,JFK-LAX,0,30,200,,35,,,",
+  "2027-01-07,ATL-ORD,59,0,150,,,,,no",
+]
+
+// Two of these are out of range, and the last five are unreadable.
+pub const left_out_rows: List<Text> = [
+  "2027-01-09,SFO-SEA,60,10,99,150,,,,no",
+  "2027-01-09,JFK-LAX,0,1440,200,260,,,,no",
+  "2027-02-30,JFK-LAX,0,10,200,260,,,,no",
+  "2027-01-09,JFK-LAX,0,10,200,0,,,,no",
+  "2027-01-09,JFK-LAX,0,10,200,,,,,yes",
+  "2027-01-09,JFK-LAX,75,10,200.005,260,,,,no",
+  "2027-01-09,JFK-LAX,0,10,200,260",
+]
+
+pub fn log_of(rows: [Text]) -> Text { "{header}\n{rows.join("\n")}\n" }
+
+pub fn date_after(days: Int) -> time.Date {
+  time.Date.of(2027, 1, 1)?.plus_days(days) else panic("that's a date")
+}
+
+// The codes are in alphabetical order, from JFK-WAA.
+pub fn route_code(index: Int) -> Text { "JFK-W{Char(65 + index / 26)}{Char(65 + index % 26)}" }
+
+// One rise on each of this many routes.
+pub fn rows_for_routes(count: Size) -> List<Text> {
+  List.filled_by(count, i => "2027-01-04,{route_code(i)},0,900,200,230,,,,no")
+}
