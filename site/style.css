@@ -73,6 +73,9 @@ main {
 
 .masthead button:hover { background: #26355c }
 
+.sources { --gap: 0.5rem; display: grid; justify-items: start; gap: 0.15rem }
+.sources a { color: #b9c3dd; font-size: 0.78rem }
+
 .focus-bar {
   position: sticky;
   top: 0;

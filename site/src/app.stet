@@ -1,12 +1,15 @@
 // A dashboard that finds where an airline's displayed fares go stale before checkout.
 import icons { Icon }
+import uploads
 import widgets/tooltips
 import ./dashboard
+import ./opener
 import ./planner
 import ./rules/focus { Focus }
 import ./rules/words { focus_title, tenths }
 import ./search_log { Inventor, SearchLog }
 import ./views/curve_panels { AgePanel, ReactionPanel }
+import ./views/log_panel { LogColumns, LogPanel }
 import ./views/method { Method }
 import ./views/plan_panel { PlanSection }
 import ./views/receipts { Receipts }
@@ -18,6 +21,7 @@ with SearchLog = Inventor {}
 view Page() {
   <div class="page" on.keydown.escape={dashboard.cancel_drag()}>
     <Masthead/>
+    <LogPanel/>
     <FocusBar/>
     <main>
       <Summary total={dashboard.total}/>
@@ -31,6 +35,7 @@ view Page() {
       <PlanSection/>
       <Receipts/>
       <Method/>
+      <LogColumns/>
     </main>
     <tooltips.Tooltips delay={120ms}/>
   </div>
@@ -41,12 +46,29 @@ view Masthead() {
     <hgroup>
       <h1><Icon name={icons.plane_takeoff}/>"Fares that change at checkout"</h1>
       <p>
-        "Shoppers leave when the fare they clicked goes up. Here are four invented weeks of searches for flights from Boston."
+        "Shoppers leave when the fare they clicked goes up. "
+        if dashboard.file is none {
+          "Here are four invented weeks of searches for flights from Boston."
+        } else {
+          "Here are the searches in your log."
+        }
       </p>
     </hgroup>
-    <button on.click={dashboard.invent_again()}>
-      <Icon name={icons.dices}/>"Invent new searches"
-    </button>
+    <div class="sources">
+      <div class="row">
+        <uploads.FileButton
+          accept=".csv,text/csv"
+          multiple={false}
+          on.files={for file in value { opener.open(file) }}
+        >
+          <Icon name={icons.folder_open}/>"Open a search log"
+        </uploads.FileButton>
+        <button on.click={opener.invent_instead()}>
+          <Icon name={icons.dices}/>"Invent new searches"
+        </button>
+      </div>
+      <a href="#log-columns">"Which columns does a log need?"</a>
+    </div>
   </header>
 }
 

@@ -1,29 +1,47 @@
-// The page's state: which searches were invented, and which of them are in focus.
+// The page's state: which searches were invented or opened, and which of them are in focus.
 import ./rules/brush { Drag }
 import ./rules/destinations { invented_routes }
 import ./rules/focus { Days, Focus }
 import ./rules/invent { days_logged }
+import ./rules/log { Log, RowCounts }
 import ./rules/network { DaysOut, Route }
 import ./rules/survey { Survey }
 import ./rules/tally { tally }
 import ./search_log { SearchLog }
 
+pub data LogFile { name: Text, log: Log, counts: RowCounts }
+
 pub var seed = 1
+
+// While a file is open, its searches take the place of the invented ones.
+pub var file: LogFile? = none
 pub var focus = Focus {}
 
 // The pointer that is brushing the days, if one is, and what it has hold of.
 var brushing: (Int, Drag)? = none
 
 pub live is_brushing = @brushing is not none
-pub live routes = invented_routes
-pub live dates = days_logged
-pub live searches = SearchLog.searches(@seed)
+pub live routes = @file?.log.routes else invented_routes
+pub live dates = @file?.log.dates else days_logged
+pub live searches = @file?.log.searches else SearchLog.searches(@seed)
 pub live survey = Survey(@searches)
 pub live focused = @focus.select(@searches)
 pub live fares = @focus.fares(@routes.size)
 pub live total = tally(@focused)
 
-pub fn invent_again() { @seed += 1 }
+pub fn invent_again() {
+  if @file is not none { set_file(none) }
+  @seed += 1
+}
+
+// A route's number means another route from now on. A drag ends too, or giving it up would bring
+// back the old days.
+pub fn set_file(take next: LogFile?) {
+  @file = next
+  @focus = Focus {}
+  @brushing = none
+}
+
 pub fn toggle_route(route: Route) { @focus.toggle(route) }
 pub fn show(next: Focus) { @focus = next }
 pub fn show_days(days: Days) { @focus.days = days }

@@ -1,5 +1,4 @@
 // Counting the rows of a search log, and turning those that are used into the page's searches.
-import time
 import ./log_row { Entry, Fault, Verdict }
 import ./network { RouteName, most_routes }
 import ./risk { DateCount }

@@ -10,7 +10,7 @@ pub table Column    | form: Str {
   route             | "two three-letter airport codes, as JFK-LAX"
   days_out          | "a whole number, 0 or more"
   quote_age_minutes | "a whole number, 0 or more"
-  quoted            | "dollars up to 100000, as 219, 219.5 or 219.50"
+  quoted            | "dollars up to 100000, as 219 or 219.50"
   final_price       | "dollars up to 100000, or empty for no checkout"
   bags              | "dollars from 0 to 100000, or empty for 0"
   seats             | "dollars from 0 to 100000, or empty for 0"

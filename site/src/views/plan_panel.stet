@@ -4,7 +4,7 @@ import ../planner
 import ../rules/words { percent, roughly, tenths }
 import ./figure { Figure }
 import ./plan_map { PlanMap }
-import ./replay_panel { ReplayPanel }
+import ./replay_panel { NoReplay, ReplayPanel }
 import ./returns_chart { ReturnsChart }
 import ./schedule_table { ScheduleTable }
 
@@ -29,7 +29,7 @@ pub view PlanSection() {
     </div>
     <div class="explore">
       <ScheduleTable/>
-      <ReplayPanel/>
+      if dashboard.file is none { <ReplayPanel/> } else { <NoReplay/> }
     </div>
   </section>
 }

@@ -64,6 +64,16 @@ pub view ReplayPanel() {
   </section>
 }
 
+pub view NoReplay() {
+  <section class="panel replay">
+    <hgroup>
+      <h3>"Would it work?"</h3>
+      <p>"There's no replay, since a log doesn't say when each fare changed."</p>
+    </hgroup>
+    <p class="verdict">"The estimates assume that the logged fares had only the daily reload."</p>
+  </section>
+}
+
 view Comparison(title: Str, tone: Literal, before: Int, after: Int?, longest: Int) {
   <div class="comparison {tone}">
     <b>"{title} in four weeks"</b>
