@@ -1,7 +1,10 @@
-import test_tabs { BrowserTab, becomes_true, css, open_tab }
+import test_tabs { BrowserTab, becomes_true, css, open_tab, wait }
 import ./plain
+import ./rules/destinations { Destination }
 import ./rules/invent { invent }
-import ./rules/sample_logs { header, left_out_rows, log_of, rows_for_routes, small_rows }
+import ./rules/sample_logs {
+  date_after, header, left_out_rows, log_of, rows_for_routes, small_rows,
+}
 
 with test_tabs
 
@@ -129,4 +132,146 @@ test "the columns are on the page before a file is chosen" {
   tab = open_tab("/")
   expect tab.attribute("Which columns does a log need?", "href") == "#log-columns"
   expect tab.texts(css("#log-columns code")).join(",") == header
+}
+
+test "a log reads the same however it was saved" {
+  var lines = List<Text>()
+  for row in [header.upper_ascii()].list() + small_rows.reversed() {
+    note = if lines.is_empty() { "note" } else { "\"late, again\"" }
+    lines.push("{row.split(',').list().reversed().join(",")},{note}\r\n")
+  }
+
+  lines[2] = lines[2].replace("JFK-LAX", " jfk-lax ")
+  tab = with_budget("3")
+  open_log(tab, "\u{feff}{lines.join("")}")
+  expect text_of(tab, ".counts")
+    == "6 rows used, 0 out of range and 0 unreadable. Figures “a day” are over 2 dates."
+  expect_small_log(tab)
+}
+
+test "identical rows are all used" {
+  tab = with_budget("3")
+  open_log(tab, log_of(small_rows.flat_map(row => List.filled(2, row))))
+  expect text_of(tab, ".counts").starts_with("12 rows used,")
+  expect tab.texts(css(".summary .figure")) == ["25.0%", "25.0%", "50.0%", "4"]
+  expect schedule_lines(tab) == ["JFK-LAX,0,0,480,2,0.311,480 960", "JFK-LAX,1,1,720,1,0.150,720"]
+}
+
+test "one rise in 400 dates is a gain that's small, but not none" {
+  tab = with_budget("1")
+  open_log(tab, log_of(List.filled_by(400, i => {
+    "{date_after(i)},JFK-LAX,50,600,200,{if i == 0 { 230 } else { 200 }},,,,no"
+  })))
+
+  tab.type("Fewest days out", "50")
+  tab.type("Most days out", "50")
+  expect tab.texts(css(".schedule tbody td")) == ["JFK-LAX", "50 days out", "12 h", "1", "< 0.01"]
+  expect schedule_lines(tab) == ["JFK-LAX,50,50,720,1,0.000139,720"]
+
+  // Hourly checks avoid nearly 23/24 of one surprise in 9 fares and 400 dates.
+  tab.type("Price checks a day", "23")
+  expect schedule_lines(tab)[0].starts_with("JFK-LAX,50,50,60,23,0.000266,")
+}
+
+test "a log's routes go by their codes everywhere, and nothing speaks of the invented ones" {
+  tab = with_budget("1")
+  untrue = ["Boston", "BOS", "New York", "four", "invented"]
+  expect untrue.all(word => text_of(tab, "body").contains(word))
+  open_log(tab, log_of(List<Text>.filled(100, "2027-01-04,SEA-LGA,0,900,200,230,,,,no")))
+
+  // A pool still reaches four days to each side.
+  page = text_of(tab, "body").replace("four days", "")
+  expect not untrue.any(word => page.contains(word))
+  expect tab.texts(css(".route, .route-name, .schedule td:first-child"))
+    == List<Text>.filled(3, "SEA-LGA")
+  expect tab.texts(css(".flight")) == ["SEA LGA"]
+  expect tab.texts(css(".hot-spots button")) == ["SEA-LGA, 0–6 days out 100.0%"]
+  expect tab.count(css(".fare-grid i[data-tip^='SEA-LGA, ']")) == 2 * 60
+  expect tab.is_visible("Shared among the 60 fares in focus.")
+}
+
+test "with no log open, inventing searches keeps the focus and puts a refusal away" {
+  tab = open_tab("/")
+  tab.click("Seattle")
+  open_log(tab, "")
+  expect tab.count(css(".refusal")) == 1
+  tab.click("Invent new searches")
+  expect (text_of(tab, ".focus-bar p"), tab.count(css(".refusal"))) == ("Seattle, any day", 0)
+}
+
+test "whatever is asked for while a log is being read takes its place" {
+  tab = open_tab("/")
+  choose(tab, "first.csv", log_of(small_rows))
+  expect text_of(tab, ".reading") == "Reading first.csv…"
+  tab.click("Invent new searches")
+  wait(1s)
+  expect tab.count(css(".reading, .open-file")) == 0
+  expect tab.texts(css(".summary .figure")) == plain.headline_figures(invent(2))
+
+  choose(tab, "second.csv", log_of(small_rows))
+  open_log(tab, "", name: "third.csv")
+  wait(1s)
+  expect text_of(tab, ".refusal b") == "third.csv wasn't opened."
+  expect tab.count(css(".open-file")) == 0
+}
+
+test "a drag that's under way when a log opens doesn't bring the old days back" {
+  tab = open_tab("/")
+  tab.type("Fewest days out", "5")
+  choose(tab, "log.csv", log_of(small_rows))
+  tab.finger_down(css(".brush"), 100.0, 20.0)
+  expect tab.count(css(".reading")) == 1
+  wait(1s)
+  tab.cancel_touch()
+  expect (text_of(tab, ".open-file b"), text_of(tab, ".focus-bar p"))
+    == ("log.csv", "All routes, any day")
+}
+
+fn money(cents: Int) -> Text {
+  "{if cents < 0 { "-" } else { "" }}{cents.abs() / 100}.{(cents.abs() % 100).zero_pad(2)}"
+}
+
+// Each copy is spread over 28 dates of its own.
+pub fn invented_log(copies: Int) -> Text {
+  searches = invent(1)
+  var text = "{header}\n"
+  for copy_number in 0..copies {
+    dates = List.filled_by(28, day => "{date_after(28 * copy_number + day)}")
+    for i, search in searches {
+      text.add("{dates[i % 28]},BOS-{Destination.all[search.route].code},")
+      text.add("{search.days_out},{search.quote_age},{money(search.quoted)},")
+      if search.checkout is some(paid) {
+        text.add([paid.final_price, paid.bags, paid.seats, paid.exchange].map(money).join(","))
+        text.add(if paid.is_booked { ",yes\n" } else { ",no\n" })
+      } else {
+        text.add(",,,,\n")
+      }
+    }
+  }
+
+  text
+}
+
+test "the invented searches, logged three times over, give the same plan" {
+  set_time_limit(180s)
+  tab = open_tab("/")
+  open_log(tab, invented_log(3))
+  expect text_of(tab, ".counts")
+    == "335,970 rows used, 0 out of range and 0 unreadable. Figures “a day” are over 84 dates."
+  expect tab.texts(css(".route"))[0] == "BOS-DCA"
+  expect tab.texts(css(".summary .figure")) == ["9.5%", "4.2%", "86.3%", "194,355"]
+  expect tab.texts(css(".budget-row .figure")) == ["112.6", "74.1", "600"]
+  expect tab.texts(css(".budget-row .detail"))[0] == "of about 160.4 a day, or 70.2%"
+  expect schedule_lines(tab).size == 73
+}
+
+test "a file of 50 MB opens, and one byte more is refused" {
+  set_time_limit(180s)
+  tab = open_tab("/")
+  small = log_of(small_rows)
+  padded = small + " ".repeat(50_000_000 - small.size)
+  open_log(tab, padded + " ", name: "over.csv")
+  expect text_of(tab, ".refusal") == "over.csv wasn't opened. It's over 50 MB."
+  open_log(tab, padded)
+  expect text_of(tab, ".counts").starts_with("6 rows used,")
 }
