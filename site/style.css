@@ -161,6 +161,22 @@ section > header {
 .map-figures { align-items: center; justify-items: end; font-variant-numeric: tabular-nums }
 .map-heading { align-self: end; padding-bottom: 0.2rem; white-space: normal }
 
+/* A log's shares can be "unknown", and its routes have longer names. */
+.logged .map { grid-template-columns: auto minmax(0, 1fr) 3.6rem }
+
+/* A long map keeps its days in view, and on a wide screen, the charts that are beside it. */
+.many-routes .map-foot {
+  position: sticky;
+  bottom: 0;
+  z-index: 2;
+  background: var(--panel);
+  box-shadow: -3px 0 var(--panel), 3px 0 var(--panel);
+}
+
+@media (width > 62rem) {
+  .many-routes :is(.curves, .returns) { position: sticky; top: 3.8rem; align-self: start }
+}
+
 .curve-key {
   display: flex;
   flex-wrap: wrap;
@@ -192,6 +208,9 @@ section > header {
 @media (max-width: 44rem) {
   .panel { padding-inline: 0.7rem }
   .map { --cell-gap: 0px; grid-template-columns: 3.2rem minmax(0, 1fr) 2.6rem; column-gap: 0.4rem }
+  .logged .map { grid-template-columns: 3.7rem minmax(0, 1fr) 3rem; font-size: 0.72rem }
+  .logged .map-routes > :is(button, span) { justify-content: center; padding-inline: 0 }
+  .logged .day-axis span { font-size: 0.65rem }
   .map small { font-size: 0.72rem }
   .masthead h1 { font-size: 1.2rem }
 }

@@ -19,7 +19,13 @@ import ./views/summary { Summary }
 with SearchLog = Inventor {}
 
 view Page() {
-  <div class="page" on.keydown.escape={dashboard.cancel_drag()}>
+  <div
+    class="page"
+    class.logged={dashboard.file is not none}
+    class.many-routes={dashboard.routes.size > 10}
+    style.--routes={dashboard.routes.size}
+    on.keydown.escape={dashboard.cancel_drag()}
+  >
     <Masthead/>
     <LogPanel/>
     <FocusBar/>

@@ -4,7 +4,7 @@ import ./network { Route, days_on_sale, most_routes }
 import ./survey { Survey }
 
 // With fewer checkouts than this, a high share could easily be luck.
-const least_checkouts = 100
+pub const least_checkouts = 100
 
 pub data HotSpot { route: Route, days: Days, share: F64 }
 

@@ -1,5 +1,5 @@
 .plan-map {
-  --row-height: 1.5rem;
+  --row-height: clamp(1.5rem, 15rem / var(--routes), 4rem);
   --heading-height: 1.3rem;
   --shade-1: light-dark(#d9ddfb, #2c3566);
   --shade-2: light-dark(#aeb7f5, #414f9f);

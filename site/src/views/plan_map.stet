@@ -34,7 +34,7 @@ pub view PlanMap() {
           focus={dashboard.focus}
           label="The suggested refreshes, by route and day"
         />
-        <DayAxis/>
+        <div class="map-foot"><DayAxis/></div>
       </div>
       <div class="map-figures">
         <small class="map-heading">"Checks"</small>

@@ -1,4 +1,5 @@
 .replay { align-content: start; gap: 1.2rem }
+.missing { align-self: start }
 
 .comparison {
   display: grid;

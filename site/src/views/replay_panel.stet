@@ -65,7 +65,7 @@ pub view ReplayPanel() {
 }
 
 pub view NoReplay() {
-  <section class="panel replay">
+  <section class="panel replay missing">
     <hgroup>
       <h3>"Would it work?"</h3>
       <p>"There's no replay, since a log doesn't say when each fare changed."</p>

@@ -1,6 +1,7 @@
+/* With fewer than ten routes, the rows and then the bars grow into the room that's left. */
 .stale-map {
-  --row-height: 1.85rem;
-  --heading-height: 3.4rem;
+  --row-height: clamp(1.85rem, 18.5rem / var(--routes), 4rem);
+  --heading-height: clamp(3.4rem, 21.9rem - var(--routes) * var(--row-height), 10rem);
   --shade-1: light-dark(#fde6c4, #453429);
   --shade-2: light-dark(#fbc384, #7a452b);
   --shade-3: light-dark(#f3914c, #bb5a2d);

@@ -1,6 +1,6 @@
 // The map of where fares go stale, which is also where the person picks what to look at.
 import ../dashboard
-import ../rules/hot_spots { hot_spots }
+import ../rules/hot_spots { hot_spots, least_checkouts }
 import ../rules/network { FareId, Route, RouteName, day_of, days_on_sale, route_of }
 import ../rules/survey { Survey, pool_around }
 import ../rules/words { day_span, percent }
@@ -36,8 +36,10 @@ pub view StaleMap() {
             label="The share of checkouts that met a rise, by route and day"
           />
         </DayBrush>
-        <DayAxis/>
-        <DaySlider/>
+        <div class="map-foot">
+          <DayAxis/>
+          <DaySlider/>
+        </div>
       </div>
       <div class="map-figures">
         <small class="map-heading">"Rose"</small>
@@ -60,7 +62,13 @@ view HotSpots() {
   live spots = hot_spots(dashboard.survey, 3)
 
   <div class="hot-spots">
-    <small>"Worst weeks"</small>
+    <small>
+      if @spots.is_empty() {
+        "There are no worst weeks, since none has both a rise and {least_checkouts} checkouts on one route."
+      } else {
+        "Worst weeks"
+      }
+    </small>
     for spot in @spots key spot.route {
       <button
         class="small"

@@ -1,7 +1,9 @@
-import test_tabs { css, open_tab, role }
+import test_tabs { BrowserTab, css, open_tab, role }
+import ../opener { open_log }
 import ../plain
 import ../rules/destinations { Destination }
 import ../rules/invent { invent }
+import ../rules/sample_logs { log_of, route_code, rows_for_routes, small_rows }
 
 with test_tabs
 
@@ -84,4 +86,60 @@ test "the worst week is one click away, and its share is the one that was promis
   tab.click(css(".hot-spots button:first-of-type"))
   expect tab.texts(css(".focus-bar p")) == [place]
   expect tab.texts(css(".summary .figure"))[0] == figure
+}
+
+test "a log that's too thin for worst weeks says so" {
+  tab = open_tab("/")
+  open_log(tab, log_of(small_rows))
+  expect tab.texts(css(".hot-spots"))
+    == ["There are no worst weeks, since none has both a rise and 100 checkouts on one route."]
+}
+
+// Each route's name and figure are level with its row of cells, and clear of it.
+fn expect_rows_line_up(tab: BrowserTab, map: Str, routes: Int) {
+  rows = tab.bounding_boxes(css("{map} .fare-grid i:nth-child(60n + 1)"))
+  names = tab.bounding_boxes(css("{map} .map-routes b"))
+  figures = tab.bounding_boxes(css("{map} .map-figures span"))
+  grid = tab.bounding_box(css("{map} .fare-grid"))
+  expect (rows.size, names.size, figures.size) == (routes, routes, routes)
+  expect grid.width >= 120.0
+  for i, row in rows {
+    for box in [names[i], figures[i]] {
+      expect row.y <= box.y and box.y + box.height <= row.y + row.height
+      expect not box.overlaps(grid)
+    }
+  }
+}
+
+test "any number of routes fits the maps, and can be brushed and picked" {
+  set_time_limit(180s)
+  routes = each(1, 11, 50)
+  tab = open_tab("/")
+  open_log(tab, log_of(rows_for_routes(routes) + ["bad"]), name: "{"long".repeat(30)}.csv")
+  last = route_code(routes - 1)
+  for width in [320, 800, 1280] {
+    tab.resize(width, 700)
+    tab.click(last)
+    tab.finger_down(css(".stale-map .fare-grid i:nth-last-child({60 - 10})"), 1.0, 10.0)
+    tab.finger_move(css(".stale-map .fare-grid i:nth-last-child({60 - 40})"), 1.0, 10.0)
+    tab.finger_up()
+    expect tab.texts(css(".focus-bar p")) == ["{last}, 10–40 days out"]
+    expect tab.texts(css(".route-share")).last() == "unknown"
+    expect not tab.overflows_horizontally(css("html, .route"))
+    for map in [".stale-map", ".plan-map"] { expect_rows_line_up(tab, map, routes) }
+
+    tab.click("Show everything")
+  }
+}
+
+test "halfway down a long map, the days and the curves are still in view" {
+  tab = open_tab("/")
+  open_log(tab, log_of(rows_for_routes(50)))
+  tab.resize(1280, 800)
+  tab.scroll_by(route_code(0), 0.0, 700.0)
+  expect tab.bounding_box(route_code(0)).y < 0.0 and tab.bounding_box(route_code(49)).y > 800.0
+  for part in [".stale-map .day-axis", ".day-slider", ".curves"] {
+    box = tab.bounding_box(css(part))
+    expect box.y >= 0.0 and box.y + box.height <= 801.0
+  }
 }
