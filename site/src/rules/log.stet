@@ -19,10 +19,24 @@ pub data RowCounts {
 
 // The rows that have been read so far.
 pub type Ledger { pub readonly counts: RowCounts, pub readonly entries: List<Entry> }
+  claim @counts.used == @entries.size
+  claim @counts.listed.size == min(@counts.unreadable, 20)
 
 pub fn Ledger.new() -> Ledger { Ledger { counts: RowCounts {}, entries: [] } }
 
 pub fn Ledger.add(edit self, line: Int, take verdict: Verdict) {
+  // The row is counted once, as what it is.
+  claim @counts.used == old @counts.used + Int(verdict is :used(_))
+  claim @counts.out_of_range == old @counts.out_of_range + Int(verdict is :out_of_range)
+  claim @counts.unreadable == old @counts.unreadable + Int(verdict is :unreadable(_))
+
+  // Only a row that's used leaves anything for the figures to be made from.
+  claim if verdict is :used(entry) {
+    @entries == old @entries + [entry]
+  } else {
+    identical(@entries, old @entries)
+  }
+
   match take verdict {
     :used(entry) => {
       @counts.used += 1
@@ -44,6 +58,26 @@ pub data TooManyRoutes { count: Size }
 // This is told nothing about the rows that were left out, so they can't change a figure.
 pub fn Log.new(entries: [Entry]) -> Log {
   require not entries.is_empty()
+  spec logged_routes = Set.of(entries.map(entry => entry.route))
+  claim fails == (logged_routes.size > 50)
+  claim if succeeds { result.routes.size == logged_routes.size }
+  claim if succeeds {
+    result.dates == Set.of(entries.map(entry => entry.date)).size
+  }
+
+  // Each entry becomes one search, with its own route, quote and checkout.
+  claim if succeeds { result.searches.size == entries.size }
+  claim if succeeds {
+    every i, search in result.searches {
+      search.route < result.routes.size
+        and result.routes[search.route].origin == entries[i].route[..3]
+        and result.routes[search.route].destination == entries[i].route[4..]
+        and search.days_out == entries[i].days_out
+        and search.quote_age == entries[i].quote_age
+        and search.quoted == entries[i].quoted
+        and search.checkout == entries[i].checkout
+    }
+  }
 
   codes = Set.of(entries.map(entry => entry.route)).into_list().sorted()
   if codes.size > most_routes { fail TooManyRoutes { count: codes.size } }

@@ -57,6 +57,16 @@ pub type Fault =
 pub type Verdict = used(Entry) | out_of_range | unreadable(Fault)
 
 pub fn Header.judge(self, cells: [Text]) -> Verdict {
+  // No checkout is made up for a row without a final price, and none is lost.
+  claim if result is :used(entry) {
+    (entry.checkout is none) == @cell(cells, :final_price).is_empty()
+  }
+
+  claim if result is :used(entry) { cells.size == @width and entry.quoted > 0 }
+  claim if result is :used(entry) and entry.checkout is some(paid) {
+    paid.final_price > paid.bags + paid.seats + paid.exchange
+  }
+
   entry = @read_row(cells) catch fault { return :unreadable(fault) }
   if entry is some(found) { :used(found) } else { :out_of_range }
 }

@@ -51,6 +51,8 @@ pub fn risks(counted: Survey, dates: DateCount) -> List<Risk> {
 
   List.filled_by(fare_count, fare => {
     pool = counted.pooled(fare)
+    prove pool.rises == pooled_rises(counted.searches, fare)
+    prove pool.checkouts() == pooled_checkouts(counted.searches, fare)
     Risk(pool.rises, pool.checkouts(), pool_around(day_of(fare)).size(), dates)
   })
 }
