@@ -1,10 +1,12 @@
 import test_tabs { BrowserTab, becomes_true, css, open_tab, wait }
 import ./plain
+import ./plain_plan
 import ./rules/destinations { Destination }
 import ./rules/invent { invent }
 import ./rules/sample_logs {
   date_after, header, left_out_rows, log_of, rows_for_routes, small_rows,
 }
+import ./rules/search { Search }
 
 with test_tabs
 
@@ -231,31 +233,43 @@ fn money(cents: Int) -> Text {
   "{if cents < 0 { "-" } else { "" }}{cents.abs() / 100}.{(cents.abs() % 100).zero_pad(2)}"
 }
 
-// Each copy is spread over 28 dates of its own.
-pub fn invented_log(copies: Int) -> Text {
-  searches = invent(1)
-  var text = "{header}\n"
-  for copy_number in 0..copies {
-    dates = List.filled_by(28, day => "{date_after(28 * copy_number + day)}")
-    for i, search in searches {
-      text.add("{dates[i % 28]},BOS-{Destination.all[search.route].code},")
-      text.add("{search.days_out},{search.quote_age},{money(search.quoted)},")
-      if search.checkout is some(paid) {
-        text.add([paid.final_price, paid.bags, paid.seats, paid.exchange].map(money).join(","))
-        text.add(if paid.is_booked { ",yes\n" } else { ",no\n" })
-      } else {
-        text.add(",,,,\n")
-      }
+// Writes invented searches as a log's rows, spread over the days from `first_day` to `last_day`.
+fn rows_for(searches: [Search], first_day: Int, last_day: Int) -> List<Text> {
+  dates = List.filled_by(last_day - first_day + 1, i => "{date_after(first_day + i)}")
+  var rows = List<Text>()
+  for i, search in searches {
+    route = "BOS-{Destination.all[search.route].code}"
+    ending = if search.checkout is some(paid) {
+      amounts = [paid.final_price, paid.bags, paid.seats, paid.exchange].map(money).join(",")
+      "{amounts},{if paid.is_booked { "yes" } else { "no" }}"
+    } else {
+      ",,,,"
     }
+
+    quote = "{search.days_out},{search.quote_age},{money(search.quoted)}"
+    rows.push("{dates[i % dates.size]},{route},{quote},{ending}")
   }
 
-  text
+  rows
+}
+
+test "a log's plan is the one that a plain planner makes over its dates" {
+  set_time_limit(120s)
+  dates = each(3, 90)
+  searches = plain.within(invent(1), [:denver, :lisbon], 0, 59)
+  tab = with_budget("150")
+  open_log(tab, log_of(rows_for(searches, 1, dates)))
+  fares = plain_plan.spend(plain_plan.fares(searches, [:denver, :lisbon], 0, 59, dates: dates), 150)
+  expect tab.texts(css(".budget-row .figure"))[0] == fares.sum(it => it.avoided()).to_fixed(1)
+  expect tab.texts(css(".route-checks"))
+    == [fares[..60], fares[60..]].map(on_route => "{on_route.sum(it => it.checks)}")
 }
 
 test "the invented searches, logged three times over, give the same plan" {
   set_time_limit(180s)
   tab = open_tab("/")
-  open_log(tab, invented_log(3))
+  searches = invent(1)
+  open_log(tab, log_of([0, 28, 56].flat_map(day => rows_for(searches, day, day + 27))))
   expect text_of(tab, ".counts")
     == "335,970 rows used, 0 out of range and 0 unreadable. Figures “a day” are over 84 dates."
   expect tab.texts(css(".route"))[0] == "BOS-DCA"

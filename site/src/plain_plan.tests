@@ -15,7 +15,7 @@ pub fn Fare.avoided_by(self, checks: Int) -> F64 {
 
 pub fn Fare.avoided(self) -> F64 { @avoided_by(@checks) }
 
-pub fn fares(searches: [Search], routes: [Destination], first: Int, last: Int) -> List<Fare> {
+pub fn fares(searches: [Search], routes: [Destination], first: Int, last: Int, dates: Int = 28) -> List<Fare> {
   var found = List<Fare>()
   for route in routes {
     on_route = plain.within(searches, [route], 0, 59)
@@ -29,7 +29,7 @@ pub fn fares(searches: [Search], routes: [Destination], first: Int, last: Int) -
         for _ in 0..200 { pace *= share / stale(pace) }
       }
 
-      found.push(Fare { route, day, surprises: rises / F64(28 * (to - from + 1)), pace })
+      found.push(Fare { route, day, surprises: rises / F64(dates * (to - from + 1)), pace })
     }
   }
 
