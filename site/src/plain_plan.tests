@@ -15,7 +15,13 @@ pub fn Fare.avoided_by(self, checks: Int) -> F64 {
 
 pub fn Fare.avoided(self) -> F64 { @avoided_by(@checks) }
 
-pub fn fares(searches: [Search], routes: [Destination], first: Int, last: Int, dates: Int = 28) -> List<Fare> {
+pub fn fares(
+  searches: [Search],
+  routes: [Destination],
+  first: Int,
+  last: Int,
+  dates: Int = 28,
+) -> List<Fare> {
   var found = List<Fare>()
   for route in routes {
     on_route = plain.within(searches, [route], 0, 59)

@@ -1,5 +1,5 @@
-// Where the page gets its searches. It's a port so that a test can show the page searches that the
-// inventor never makes, such as those of a fare with no checkouts.
+// Where the page gets its searches while no file is open. It's a port so that a test can show the
+// page searches that the inventor never makes, such as those of a fare with no checkouts.
 import ./rules/invent { invent }
 import ./rules/search { Search }
 
