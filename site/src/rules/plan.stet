@@ -3,10 +3,20 @@ import ./focus { Focus }
 import ./network { day_of, fare_count, minutes_a_day, route_of }
 import ./risk { Check, most_checks, stays_hourly }
 
-// The checks that could be made, with the most useful first.
+// Required checks are bought in rounds, one for each fare, so a budget that can't cover them all is
+// shared evenly. All the other checks are in one last round.
+fn round_of(check: Check) -> Int {
+  if check.is_required { min(check.nth, most_checks) } else { most_checks + 1 }
+}
+
+spec fn may_precede(a: Check, b: Check) -> Bool {
+  round_of(a) < round_of(b) or (round_of(a) == round_of(b) and a.worth >= b.worth)
+}
+
+// The checks that could be made, round by round, with the most useful first in each.
 pub type Ranking { pub readonly checks: List<Check> }
   claim every later in 0..@checks.size {
-    every earlier in 0..later { @checks[earlier].worth >= @checks[later].worth }
+    every earlier in 0..later { may_precede(@checks[earlier], @checks[later]) }
   }
   claim stays_hourly(@checks)
 
@@ -14,7 +24,7 @@ pub fn Ranking.new(checks: [Check]) -> Ranking {
   proved require stays_hourly(checks)
   claim is_permutation(result.checks, checks)
 
-  Ranking { checks: checks.sorted_by(check => -check.worth) }
+  Ranking { checks: checks.sorted_by(check => (round_of(check), -check.worth)) }
 }
 
 pub fn Ranking.within(self, focus: Focus) -> Ranking {
@@ -28,9 +38,11 @@ pub fn Ranking.within(self, focus: Focus) -> Ranking {
 pub fn Ranking.best(self, budget: Size) -> [Check] {
   claim result.size == min(budget, @checks.size) and result == @checks[..result.size]
 
-  // No check is passed over for one that would avoid fewer surprises.
+  // No check is passed over for one that would avoid fewer surprises, unless that one is required.
   claim every bought in result {
-    every passed_over in @checks[result.size..] { bought.worth >= passed_over.worth }
+    every passed_over in @checks[result.size..] {
+      bought.is_required or (bought.worth >= passed_over.worth and not passed_over.is_required)
+    }
   }
 
   @checks.first_items(budget)
@@ -62,7 +74,7 @@ pub type Plan {
 pub fn Plan.new(ranking: Ranking, budget: Size) -> Plan {
   claim result.budget == budget
 
-  // The whole budget is spent, unless the useful checks run out first.
+  // The whole budget is spent, unless the ranking's checks run out first.
   claim result.checks.sum() == min(budget, ranking.checks.size)
   claim every fare in 0..fare_count {
     result.checks[fare] == ranking.best(budget).count(check => check.fare == fare)

@@ -2,7 +2,8 @@
 //
 // A surprise is a checkout that meets a rise. The model is that rises come at random at a steady
 // pace, and that shoppers arrive evenly between two refreshes.
-import ./network { FareId, day_of, fare_count }
+import ./minimum { Minimum }
+import ./network { FareId, RouteCount, day_of, fare_count }
 import ./search { Search }
 import ./survey { Survey, is_pooled_with, pool_around }
 
@@ -93,8 +94,9 @@ fn parts_in_a_surprise(dates: DateCount) -> F64 { 1_000_000.0 * F64(dates.ceil_d
 
 pub fn in_surprises(parts: Int, dates: DateCount) -> F64 { F64(parts) / parts_in_a_surprise(dates) }
 
-// A check that could be made every day. `nth` is 1 for its fare's first check.
-pub data Check { fare: FareId, nth: Int, worth: Worth }
+// A check that could be made every day. `nth` is 1 for its fare's first check. A required
+// one is needed to meet the minimum for last-minute fares.
+pub data Check { fare: FareId, nth: Int, worth: Worth, is_required: Bool = false }
 
 // Even if all of these checks were made, no fare would be refreshed more than hourly.
 pub spec fn stays_hourly(checks: [Check]) -> Bool {
@@ -106,8 +108,21 @@ pub spec fn stays_hourly(checks: [Check]) -> Bool {
 pub fn useful_checks(by_fare: [Risk], dates: DateCount) -> List<Check> {
   claim stays_hourly(result)
 
+  wanted_checks(by_fare, dates, :no_minimum, 0)
+}
+
+// The useful checks, and any others that the minimum requires on a network of this many routes.
+pub fn wanted_checks(
+  by_fare: [Risk],
+  dates: DateCount,
+  minimum: Minimum,
+  route_count: RouteCount,
+) -> List<Check> {
+  claim stays_hourly(result)
+
   var checks = List<Check>()
   for fare, risk in by_fare {
+    required = minimum.checks_for(fare, route_count)
     for nth in 1..most_checks + 1 {
       invariant every other in 0..fare_count {
         checks.count(check => check.fare == other)
@@ -117,7 +132,8 @@ pub fn useful_checks(by_fare: [Risk], dates: DateCount) -> List<Check> {
       avoided = risk.surprises_with(nth - 1) - risk.surprises_with(nth)
       worth =
         (avoided * parts_in_a_surprise(dates)).round().to_int() else panic("an estimate is finite")
-      if worth > 0 { checks.push(Check { fare, nth, worth }) }
+      is_required = nth <= required
+      if worth > 0 or is_required { checks.push(Check { fare, nth, worth, is_required }) }
     }
   }
 
