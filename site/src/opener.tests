@@ -22,7 +22,7 @@ pub fn open_log(tab: BrowserTab, contents: [u8], name: Str = "log.csv") {
 
 fn text_of(tab: BrowserTab, selector: Str) -> Text { tab.texts(css(selector)).join("") }
 
-fn schedule_lines(tab: BrowserTab) -> List<Text> {
+pub fn schedule_lines(tab: BrowserTab) -> List<Text> {
   tab.click("Download CSV")
   file = tab.downloads().last() else panic("nothing was downloaded")
   file.text().lines()[1..].map(line => copy line)

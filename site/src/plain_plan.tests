@@ -51,3 +51,21 @@ pub fn spend(take unplanned: List<Fare>, budget: Int) -> List<Fare> {
 
   planned
 }
+
+// Last-minute fares come first, and of those, whichever has the fewest checks and then gains most.
+pub fn spend_with_minimum(take unplanned: List<Fare>, budget: Int, hours: Int) -> List<Fare> {
+  var planned = unplanned, left = budget
+  for checks in 0..24 / hours - 1 {
+    while left > 0 {
+      best = planned.find_max_by(it => {
+        is_due = it.day < 3 and it.checks == checks
+        if is_due { it.avoided_by(checks + 1) - it.avoided() } else { -1.0 }
+      }) else break
+      if planned[best].day >= 3 or planned[best].checks > checks { break }
+      planned[best].checks += 1
+      left -= 1
+    }
+  }
+
+  spend(planned, left)
+}

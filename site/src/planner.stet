@@ -1,19 +1,37 @@
-// The state of the plan: the budget, and how it's divided among the fares that are in focus.
+// The state of the plan: the budget and the minimum, and how the checks are divided among the fares
+// that are in focus.
 import ./dashboard
 import ./rules/budget { read_budget }
-import ./rules/plan { Plan, Ranking }
-import ./rules/risk { count_unknown, in_surprises, risks, useful_checks }
+import ./rules/minimum { Minimum, is_last_minute }
+import ./rules/plan { Plan, Ranking, interval_for }
+import ./rules/risk { count_unknown, in_surprises, risks, useful_checks, wanted_checks }
 
 pub var typed_budget = "600"
+pub var minimum = Minimum.no_minimum
 
 pub live budget = read_budget(@typed_budget)
 
 // All the checks are ranked once, so brushing only has to filter them.
 live all_risks = risks(dashboard.survey, dashboard.dates)
 live all_checks = Ranking(useful_checks(@all_risks, dashboard.dates))
+live all_with_minimum =
+  Ranking(wanted_checks(@all_risks, dashboard.dates, @minimum, dashboard.routes.size))
 
-pub live ranking = @all_checks.within(dashboard.focus)
+// `worst_first` takes no notice of the minimum, and `ranking` is what the plan follows.
+pub live worst_first = @all_checks.within(dashboard.focus)
+pub live ranking = if @minimum == :no_minimum {
+  @worst_first
+} else {
+  @all_with_minimum.within(dashboard.focus)
+}
+
 pub live plan = Plan(@ranking, @budget.checks())
+
+pub live required_checks = @ranking.required()
+
+// The most minutes between two refreshes of a last-minute fare, if any is in focus.
+pub live longest_wait =
+  dashboard.fares.filter(is_last_minute).map(fare => interval_for(@plan.checks[fare])).max()
 
 pub live surprises_today = dashboard.fares.sum(fare => @all_risks[fare].surprises)
 pub live unknown_fares = count_unknown(dashboard.survey, dashboard.fares)
@@ -21,10 +39,11 @@ pub live is_known = @unknown_fares < dashboard.fares.size
 
 // The estimates leave out the unknown fares, and are none if that leaves nothing.
 pub live avoided = if_known(@plan.avoided.sum())
-pub live avoided_evenly = if_known(@ranking.avoided_evenly(@plan.budget, dashboard.fares.size))
+pub live avoided_evenly = if_known(@worst_first.avoided_evenly(@plan.budget, dashboard.fares.size))
 
 fn if_known(parts: Int) -> F64? {
   if @is_known { in_surprises(parts, dashboard.dates) } else { none }
 }
 
 pub fn set_budget(typed: Str) { @typed_budget = typed }
+pub fn set_minimum(chosen: Minimum) { @minimum = chosen }

@@ -34,6 +34,9 @@ pub fn Ranking.within(self, focus: Focus) -> Ranking {
   Ranking { checks: @checks.filter(check => focus.has(route_of(check.fare), day_of(check.fare))) }
 }
 
+// The least budget that meets the minimum.
+pub fn Ranking.required(self) -> Size { @checks.count(check => check.is_required) }
+
 // The checks that a budget buys.
 pub fn Ranking.best(self, budget: Size) -> [Check] {
   claim result.size == min(budget, @checks.size) and result == @checks[..result.size]

@@ -3,6 +3,7 @@ import ../dashboard
 import ../planner
 import ../rules/words { percent, roughly, tenths }
 import ./figure { Figure }
+import ./minimum_field { MinimumField }
 import ./plan_map { PlanMap }
 import ./replay_panel { NoReplay, ReplayPanel }
 import ./returns_chart { ReturnsChart }
@@ -21,6 +22,7 @@ pub view PlanSection() {
     </hgroup>
     <div class="panel budget-row">
       <BudgetField/>
+      <MinimumField/>
       <PlanFigures/>
     </div>
     <div class="explore">

@@ -1,0 +1,34 @@
+// The choice of a minimum for last-minute fares, and what comes of it.
+import ../planner
+import ../rules/minimum { Minimum }
+import ../rules/words { interval }
+
+pub view MinimumField() {
+  <div class="minimum">
+    <label for="minimum">"Refresh last-minute fares at least every"</label>
+    <select
+      id="minimum"
+      aria-describedby="minimum-note minimum-outcome"
+      value={planner.minimum}
+      on.change={planner.set_minimum(value)}
+    >
+      for choice in Minimum.all {
+        <option value={choice.name}>{choice.label}</option>
+      }
+    </select>
+    <small id="minimum-note">"A last-minute fare is one in focus that's 0, 1 or 2 days out."</small>
+    <div id="minimum-outcome" role="status">
+      if planner.minimum != :no_minimum { <Shortfall/> }
+    </div>
+  </div>
+}
+
+view Shortfall() {
+  if planner.plan.budget < planner.required_checks and planner.longest_wait is some(minutes) {
+    <p class="shortfall danger">
+      "This budget can't meet the minimum, which takes "
+      "{planner.required_checks.with_noun("check", "checks")} a day. It all goes to "
+      "last-minute fares, and some wait {interval(minutes)} between refreshes."
+    </p>
+  }
+}

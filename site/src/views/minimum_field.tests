@@ -1,0 +1,168 @@
+import test_tabs { BrowserTab, css, open_tab }
+import ../opener { open_log, schedule_lines }
+import ../plain_plan
+import ../rules/destinations { Destination }
+import ../rules/invent { invent }
+import ../rules/sample_logs { log_of, small_rows }
+
+with test_tabs
+
+const field = "Refresh last-minute fares at least every"
+
+fn figures(tab: BrowserTab) -> List<Text> { tab.texts(css(".budget-row .figure")) }
+
+// What the plan's map says of a fare, whose route is on this row.
+fn tip(tab: BrowserTab, row: Int, day: Int) -> Text {
+  tab.attribute(css(".plan-map .fare-grid i:nth-child({row * 60 + day + 1})"), "data-tip")
+    else panic("no tip")
+}
+
+test "the choice starts on no minimum, and says which fares it's about" {
+  tab = open_tab("/")
+  expect tab.texts(css("#minimum option"))
+    == ["No minimum", "12 hours", "8 hours", "6 hours", "4 hours", "2 hours", "1 hour"]
+  expect tab.value(field) == "no_minimum"
+  expect tab.is_visible("A last-minute fare is one in focus that's 0, 1 or 2 days out.")
+  expect tab.texts(css("#minimum-outcome p")).is_empty()
+}
+
+test "a minimum of 4 hours reaches Lisbon, and can be taken back" {
+  tab = open_tab("/")
+  before = schedule_lines(tab)
+  tab.type(field, "4 hours")
+  expect figures(tab) == ["111.3", "74.1", "600"]
+  expect tab.has_text(css(".budget-row"), "of about 160.4 a day")
+  expect tab.texts(css(".focus-bar a")) == ["600 checks a day would avoid 111.3 surprises"]
+  expect schedule_lines(tab).size == 74
+  expect tip(tab, 9, 0) == "Lisbon, 0 days out: every 4 h, which takes 5 checks a day"
+  expect tip(tab, 0, 0) == "New York, 0 days out: every 1 h 51 min, which takes 12 checks a day"
+
+  tab.type(field, "No minimum")
+  expect figures(tab) == ["112.6", "74.1", "600"]
+  expect before.size == 73 and schedule_lines(tab) == before
+}
+
+test "a minimum that the plan already meets changes nothing" {
+  tab = open_tab("/")
+  before = schedule_lines(tab)
+  tab.type(field, "12 hours")
+  expect schedule_lines(tab) == before
+}
+
+test "a small budget meets the minimum first" {
+  tab = open_tab("/")
+  tab.click("Seattle")
+  tab.type("Price checks a day", "20")
+  tab.type(field, "4 hours")
+  expect figures(tab)[0] == "1.0"
+  expect schedule_lines(tab) == [
+    "BOS-SEA,0,2,240,15,0.659,240 480 720 960 1200",
+    "BOS-SEA,3,3,720,1,0.065,720",
+    "BOS-SEA,6,8,720,3,0.200,720",
+    "BOS-SEA,10,10,720,1,0.059,720",
+  ]
+}
+
+test "a focus with no last-minute fares is planned as before" {
+  tab = open_tab("/")
+  tab.type("Fewest days out", "3")
+  before = schedule_lines(tab)
+  tab.type(field, "1 hour")
+  expect figures(tab)[0] == "78.8"
+  expect before.size == 84 and schedule_lines(tab) == before
+}
+
+test "another minimum puts the replay away, and new searches keep the choice" {
+  tab = open_tab("/")
+  tab.type(field, "4 hours")
+  tab.click("Replay with this plan")
+  expect tab.has_text(css(".verdict"), "The estimate was 111.3.")
+  tab.type(field, "2 hours")
+  expect tab.texts(css(".replay .count"))[1] == "?"
+  expect figures(tab)[0] == "104.5"
+
+  tab.type(field, "4 hours")
+  tab.click("Invent new searches")
+  expect tab.value(field) == "four_hours"
+  expect figures(tab)[0] == "116.8"
+}
+
+test "a log keeps the choice, and its fare with no rise nearby gets the minimum" {
+  tab = open_tab("/")
+  tab.type(field, "8 hours")
+  open_log(tab, log_of(small_rows))
+  tab.click("JFK-LAX")
+  expect figures(tab)[2] == "48"
+  expect tip(tab, 1, 2) == "JFK-LAX, 2 days out: every 8 h, which takes 2 checks a day"
+
+  tab.type("Price checks a day", "7")
+  expect schedule_lines(tab)
+    == ["JFK-LAX,0,0,360,3,0.178,360 720 1080", "JFK-LAX,1,2,480,4,0.104,480 960"]
+}
+
+test "a budget that can't cover the minimum is kept to, and the page says so" {
+  tab = open_tab("/")
+  tab.type(field, "1 hour")
+  for (budget, wait) in [(600, "1 h 9 min"), (689, "1 h 3 min"), (29, "24 h"), (0, "24 h")] {
+    tab.type("Price checks a day", "{budget}")
+    expect figures(tab)[2] == "{budget}"
+    expect tab.texts(css(".shortfall")) == [
+      "This budget can't meet the minimum, which takes 690 checks a day. It all goes to last-minute fares, and some wait {wait} between refreshes.",
+    ]
+  }
+
+  tab.type("Price checks a day", "690")
+  expect tab.count(css(".shortfall")) == 0
+  expect tab.texts(css(".route-checks")) == List<Text>.filled(10, "69")
+}
+
+test "every minimum gives the plain planner's plan, and leaves the rest of the page alone" {
+  set_time_limit(120s)
+  routes: List<Destination> = [:new_york, :seattle, :lisbon]
+  fares = plain_plan.fares(invent(1), routes, 1, 20)
+  tab = open_tab("/")
+  for route in routes { tab.click(route.city) }
+  tab.type("Fewest days out", "1")
+  tab.type("Most days out", "20")
+  tab.type("Price checks a day", "64")
+  searches_part = css(".summary, .stale-map, .curves, .receipt, .method, .focus-bar p")
+  (about_searches, evenly) = (tab.texts(searches_part), figures(tab)[1])
+  for hours in [12, 8, 6, 4, 2, 1] {
+    tab.type(field, hours.with_noun("hour", "hours"))
+    planned = plain_plan.spend_with_minimum(fares, 64, hours)
+    expect figures(tab) == [planned.sum(it => it.avoided()).to_fixed(1), evenly, "64"]
+    expect tab.texts(css(".route-checks")) == Destination.all.map(route => {
+      "{planned.filter(it => it.route == route).sum(it => it.checks)}"
+    })
+
+    for fare in planned {
+      expect tip(tab, Int(fare.route), fare.day)
+        .contains(if fare.checks == 0 { "only the daily" } else { "takes {fare.checks} check" })
+    }
+
+    expect tab.texts(searches_part) == about_searches
+  }
+}
+
+test "the choice follows the budget in the Tab order, and takes the arrow keys" {
+  tab = open_tab("/")
+  tab.resize(1280, 800)
+  expect tab.bounding_box(field).x > tab.bounding_box("Budget slider").x
+  tab.focus("Budget slider")
+  tab.press("tab")
+  expect tab.is_focused(field)
+  for _ in 0..4 { tab.press("down") }
+  expect tab.value(field) == "four_hours"
+  expect figures(tab)[0] == "111.3"
+}
+
+test "the choice and its longest note fit any screen" {
+  set_time_limit(120s)
+  tab = open_tab("/")
+  tab.type(field, "1 hour")
+  for width in [320, 390, 704, 705, 992, 993, 1280] {
+    tab.resize(width, 800)
+    expect not tab.overflows_horizontally(css("html, .budget-row, .minimum"))
+    expect not tab.bounding_box(css(".minimum")).overlaps(tab.bounding_box(css(".budget")))
+  }
+}
