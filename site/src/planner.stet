@@ -41,6 +41,14 @@ pub live is_known = @unknown_fares < dashboard.fares.size
 pub live avoided = if_known(@plan.avoided.sum())
 pub live avoided_evenly = if_known(@worst_first.avoided_evenly(@plan.budget, dashboard.fares.size))
 
+// How many fewer surprises the plan avoids than it would with no minimum. A plan with no checks is
+// the same plan either way, even if its fares are unknown.
+pub live minimum_cost: F64? = if @plan.checks.sum() == 0 {
+  0.0
+} else {
+  if_known(@worst_first.avoided_with(@plan.budget) - @plan.avoided.sum())
+}
+
 fn if_known(parts: Int) -> F64? {
   if @is_known { in_surprises(parts, dashboard.dates) } else { none }
 }

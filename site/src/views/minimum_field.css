@@ -12,6 +12,7 @@ label,
 select { flex: none; width: auto; font-size: 1.2rem; font-weight: 700 }
 small { flex: 1 1 12rem }
 p { margin: 0; font-size: 0.85rem }
+.cost { font-weight: 600 }
 
 @media (max-width: 62rem) {
   .minimum { grid-column: 1 / -1 }

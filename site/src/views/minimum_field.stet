@@ -1,7 +1,7 @@
 // The choice of a minimum for last-minute fares, and what comes of it.
 import ../planner
 import ../rules/minimum { Minimum }
-import ../rules/words { interval }
+import ../rules/words { interval, tenths }
 
 pub view MinimumField() {
   <div class="minimum">
@@ -18,7 +18,10 @@ pub view MinimumField() {
     </select>
     <small id="minimum-note">"A last-minute fare is one in focus that's 0, 1 or 2 days out."</small>
     <div id="minimum-outcome" role="status">
-      if planner.minimum != :no_minimum { <Shortfall/> }
+      if planner.minimum != :no_minimum {
+        <Shortfall/>
+        <Cost/>
+      }
     </div>
   </div>
 }
@@ -31,4 +34,14 @@ view Shortfall() {
       "last-minute fares, and some wait {interval(minutes)} between refreshes."
     </p>
   }
+}
+
+view Cost() {
+  <p class="cost">
+    match planner.minimum_cost {
+      none => "What the minimum costs is unknown, since nobody reached checkout here."
+      some(cost) if cost == 0.0 => "The minimum costs nothing."
+      some(cost) => "The minimum costs {tenths(cost)} a day in surprises avoided."
+    }
+  </p>
 }

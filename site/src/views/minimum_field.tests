@@ -11,6 +11,14 @@ const field = "Refresh last-minute fares at least every"
 
 fn figures(tab: BrowserTab) -> List<Text> { tab.texts(css(".budget-row .figure")) }
 
+fn expect_cost(tab: BrowserTab, amount: Str) {
+  expect tab.texts(css(".cost")) == ["The minimum costs {amount} a day in surprises avoided."]
+}
+
+fn expect_no_cost(tab: BrowserTab) {
+  expect tab.texts(css(".cost")) == ["The minimum costs nothing."]
+}
+
 // What the plan's map says of a fare, whose route is on this row.
 fn tip(tab: BrowserTab, row: Int, day: Int) -> Text {
   tab.attribute(css(".plan-map .fare-grid i:nth-child({row * 60 + day + 1})"), "data-tip")
@@ -31,6 +39,7 @@ test "a minimum of 4 hours reaches Lisbon, and can be taken back" {
   before = schedule_lines(tab)
   tab.type(field, "4 hours")
   expect figures(tab) == ["111.3", "74.1", "600"]
+  expect_cost(tab, "1.3")
   expect tab.has_text(css(".budget-row"), "of about 160.4 a day")
   expect tab.texts(css(".focus-bar a")) == ["600 checks a day would avoid 111.3 surprises"]
   expect schedule_lines(tab).size == 74
@@ -39,6 +48,7 @@ test "a minimum of 4 hours reaches Lisbon, and can be taken back" {
 
   tab.type(field, "No minimum")
   expect figures(tab) == ["112.6", "74.1", "600"]
+  expect tab.count(css(".cost")) == 0
   expect before.size == 73 and schedule_lines(tab) == before
 }
 
@@ -46,6 +56,7 @@ test "a minimum that the plan already meets changes nothing" {
   tab = open_tab("/")
   before = schedule_lines(tab)
   tab.type(field, "12 hours")
+  expect_no_cost(tab)
   expect schedule_lines(tab) == before
 }
 
@@ -55,6 +66,7 @@ test "a small budget meets the minimum first" {
   tab.type("Price checks a day", "20")
   tab.type(field, "4 hours")
   expect figures(tab)[0] == "1.0"
+  expect_cost(tab, "0.2")
   expect schedule_lines(tab) == [
     "BOS-SEA,0,2,240,15,0.659,240 480 720 960 1200",
     "BOS-SEA,3,3,720,1,0.065,720",
@@ -69,6 +81,7 @@ test "a focus with no last-minute fares is planned as before" {
   before = schedule_lines(tab)
   tab.type(field, "1 hour")
   expect figures(tab)[0] == "78.8"
+  expect_no_cost(tab)
   expect before.size == 84 and schedule_lines(tab) == before
 }
 
@@ -80,11 +93,13 @@ test "another minimum puts the replay away, and new searches keep the choice" {
   tab.type(field, "2 hours")
   expect tab.texts(css(".replay .count"))[1] == "?"
   expect figures(tab)[0] == "104.5"
+  expect_cost(tab, "8.1")
 
   tab.type(field, "4 hours")
   tab.click("Invent new searches")
   expect tab.value(field) == "four_hours"
   expect figures(tab)[0] == "116.8"
+  expect_cost(tab, "1.0")
 }
 
 test "a log keeps the choice, and its fare with no rise nearby gets the minimum" {
@@ -93,11 +108,27 @@ test "a log keeps the choice, and its fare with no rise nearby gets the minimum"
   open_log(tab, log_of(small_rows))
   tab.click("JFK-LAX")
   expect figures(tab)[2] == "48"
+  expect_no_cost(tab)
   expect tip(tab, 1, 2) == "JFK-LAX, 2 days out: every 8 h, which takes 2 checks a day"
 
   tab.type("Price checks a day", "7")
+  expect_cost(tab, "< 0.1")
   expect schedule_lines(tab)
     == ["JFK-LAX,0,0,360,3,0.178,360 720 1080", "JFK-LAX,1,2,480,4,0.104,480 960"]
+}
+
+test "fares with no checkouts nearby get the minimum, at a cost that's unknown" {
+  tab = open_tab("/")
+  open_log(tab, log_of(small_rows))
+  tab.type(field, "8 hours")
+  tab.click("ATL-ORD")
+  expect figures(tab) == ["unknown", "unknown", "6"]
+  expect tab.texts(css(".cost"))
+    == ["What the minimum costs is unknown, since nobody reached checkout here."]
+
+  tab.type("Fewest days out", "3")
+  expect figures(tab) == ["unknown", "unknown", "0"]
+  expect_no_cost(tab)
 }
 
 test "a budget that can't cover the minimum is kept to, and the page says so" {
@@ -120,6 +151,7 @@ test "every minimum gives the plain planner's plan, and leaves the rest of the p
   set_time_limit(120s)
   routes: List<Destination> = [:new_york, :seattle, :lisbon]
   fares = plain_plan.fares(invent(1), routes, 1, 20)
+  without_minimum = plain_plan.spend(fares, 64).sum(it => it.avoided())
   tab = open_tab("/")
   for route in routes { tab.click(route.city) }
   tab.type("Fewest days out", "1")
@@ -138,6 +170,13 @@ test "every minimum gives the plain planner's plan, and leaves the rest of the p
     for fare in planned {
       expect tip(tab, Int(fare.route), fare.day)
         .contains(if fare.checks == 0 { "only the daily" } else { "takes {fare.checks} check" })
+    }
+
+    cost = without_minimum - planned.sum(it => it.avoided())
+    if cost == 0.0 {
+      expect_no_cost(tab)
+    } else {
+      expect_cost(tab, if cost < 0.05 { "< 0.1" } else { cost.to_fixed(1) })
     }
 
     expect tab.texts(searches_part) == about_searches
