@@ -7,7 +7,7 @@ pub view Method() {
       <p>
         <b>"Only checkouts are evidence. "</b>
         "A quote that never reached checkout may have been right or wrong, so it's left out of "
-        "every share. Rises and drops are counted apart, and the plan looks only at rises."
+        "every share. Rises and drops are counted apart, and the plan's estimates look only at rises."
       </p>
       <p>
         <b>"Each fare borrows from its neighbors. "</b>

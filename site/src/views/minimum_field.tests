@@ -3,7 +3,7 @@ import ../opener { open_log, schedule_lines }
 import ../plain_plan
 import ../rules/destinations { Destination }
 import ../rules/invent { invent }
-import ../rules/sample_logs { log_of, small_rows }
+import ../rules/sample_logs { log_of, rows_for_routes, small_rows }
 
 with test_tabs
 
@@ -145,6 +145,45 @@ test "a budget that can't cover the minimum is kept to, and the page says so" {
   tab.type("Price checks a day", "690")
   expect tab.count(css(".shortfall")) == 0
   expect tab.texts(css(".route-checks")) == List<Text>.filled(10, "69")
+}
+
+test "the chart follows the minimum, and keeps the even spread" {
+  tab = open_tab("/")
+  evenly = tab.attribute(css(".returns .evenly"), "d")
+  expect tab.texts(css(".returns .curve-key .planned")) == ["Worst fares first"]
+  tab.type(field, "1 hour")
+  expect tab.texts(css(".returns .curve-key .planned")) == ["Minimum, then worst fares"]
+  expect tab.attribute(css(".returns .evenly"), "d") == evenly
+
+  // The line goes through the plan at 690 checks, where the 30 last-minute fares are just hourly.
+  tab.type("Price checks a day", "690")
+  fares = plain_plan.fares(invent(1), Destination.all, 0, 2)
+  height = (264.0 - 256.0 * fares.sum(it => it.avoided_by(23)) / 200.0).round_to(1)
+  expect tab.attribute(css(".returns circle"), "cy") == "{height}"
+  expect (tab.attribute(css(".returns .best"), "d") else "").contains("L128.8 {height}L")
+}
+
+test "the page's findings stay true when checks go to fares with no rises" {
+  tab = open_tab("/")
+  open_log(tab, log_of(small_rows))
+  tab.type(field, "8 hours")
+  finding = css(".returns .finding")
+  expect tab.texts(css(".budget-row .detail"))[2]
+    == "of 600. No fare is checked more than hourly, or beyond the minimum without a rise nearby."
+  expect tab.texts(finding) == ["Every fare here with rises is already refreshed hourly."]
+
+  tab.type("Fewest days out", "2")
+  tab.type("Most days out", "2")
+  tab.click("JFK-LAX")
+  expect figures(tab) == ["0.0", "0.0", "2"]
+  expect tab.texts(finding) == ["No rises were seen here, so there's nothing to avoid."]
+
+  // Two fares have a rise, and each round has 148 more checks to make after theirs.
+  quiet = rows_for_routes(49).map(row => row.replace("200,230", "200,200"))
+  open_log(tab, log_of(quiet + small_rows[..1]))
+  tab.type("Price checks a day", "2")
+  expect tab.texts(finding)
+    == ["The next checks would go to the minimum, for fares with no rise seen nearby."]
 }
 
 test "every minimum gives the plain planner's plan, and leaves the rest of the page alone" {

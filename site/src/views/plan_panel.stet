@@ -91,7 +91,9 @@ view PlanFigures() {
   <Figure kind="planned" label="Checks used" figure={@spent.with_commas()}>
     "of {planner.plan.budget.with_commas()}"
     if @spare > 0 {
-      ". No fare is checked more than hourly, or without a rise nearby."
+      ". No fare is checked more than hourly, or "
+      if planner.required_checks > 0 { "beyond the minimum " }
+      "without a rise nearby."
     }
   </Figure>
 }

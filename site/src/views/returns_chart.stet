@@ -15,8 +15,12 @@ pub view ReturnsChart(usual_end: Size) {
   live y_scale = fine_scale_for(planner.surprises_today)
   live budgets = List.filled_by(samples + 1, i => i * @x_scale.end() / samples)
   live fares = dashboard.fares.size
-  live planned = @budgets.map(budget => spot(budget, planner.ranking.avoided_with(budget)))
-  live evenly = @budgets.map(budget => spot(budget, planner.ranking.avoided_evenly(budget, @fares)))
+
+  // The plan's line turns sharply at the budget that just meets the minimum.
+  live turn = [planner.required_checks].filter(budget => 0 < budget < @x_scale.end())
+  live planned =
+    (@budgets + @turn).sorted().map(budget => spot(budget, planner.ranking.avoided_with(budget)))
+  live evenly = @budgets.map(budget => spot(budget, planner.worst_first.avoided_evenly(budget, @fares)))
   live chosen = spot(@spent, planner.plan.avoided.sum())
   live ceiling = @y_scale.place(planner.surprises_today)
   live gain = planner.ranking.avoided_with(@spent + another) - planner.plan.avoided.sum()
@@ -34,10 +38,12 @@ pub view ReturnsChart(usual_end: Size) {
       <p class="finding">
         if not planner.is_known {
           "Nobody reached checkout here, so what checks would avoid is unknown."
-        } else if planner.ranking.checks.is_empty() and planner.unknown_fares > 0 {
+        } else if planner.worst_first.checks.is_empty() and planner.unknown_fares > 0 {
           "No rises were seen here, but what checks would avoid is unknown for {planner.unknown_fares.with_noun("fare", "fares")}."
-        } else if planner.ranking.checks.is_empty() {
+        } else if planner.worst_first.checks.is_empty() {
           "No rises were seen here, so there's nothing to avoid."
+        } else if @gain == 0 and @spent < planner.required_checks {
+          "The next checks would go to the minimum, for fares with no rise seen nearby."
         } else if @gain == 0 {
           "Every fare here with rises is already refreshed hourly."
         } else {
@@ -65,7 +71,10 @@ pub view ReturnsChart(usual_end: Size) {
       }
     </Chart>
     <p class="curve-key">
-      <span class="planned"><i class="swatch"></i>"Worst fares first"</span>
+      <span class="planned">
+        <i class="swatch"></i>
+        if planner.required_checks > 0 { "Minimum, then worst fares" } else { "Worst fares first" }
+      </span>
       <span class="held"><i class="swatch"></i>"Spread evenly"</span>
       <span class="rose"><i class="swatch"></i>"All surprises"</span>
     </p>
