@@ -4,7 +4,8 @@ import csv
 import ./focus { Days }
 import ./network { FareId, Route, RouteName, day_of, fare_count, fare_id, minutes_a_day, route_of }
 import ./plan { Plan, checks_made, interval_for, spaces_evenly }
-import ./risk { DateCount, in_surprises }
+import ./risk { DateCount, in_surprises, pooled_checkouts }
+import ./survey { Survey }
 
 // `checks` and `avoided` are for a day, over all of the line's fares.
 pub data Line { route: Route, days: Days, minutes: Int, checks: Int, avoided: Int }
@@ -100,7 +101,24 @@ fn Line.joined(self, next: Line) -> Line {
   }
 }
 
-pub fn to_csv(lines: [Line], names: [RouteName], dates: DateCount) -> Text {
+// The surprises that the line avoids in a day. A minimum can give checks to fares with no checkouts
+// nearby, and what those avoid is unknown.
+pub fn Line.estimate(self, counted: Survey, dates: DateCount) -> F64? {
+  spec is_unknown = every day in @days.first..@days.last + 1 {
+    pooled_checkouts(counted.searches, fare_id(@route, day)) == 0
+  }
+
+  claim (result is none) == (@avoided == 0 and is_unknown)
+
+  if @avoided != 0 { return in_surprises(@avoided, dates) }
+  for day in @days.first..=@days.last {
+    if counted.pooled(fare_id(@route, day)).checkouts() > 0 { return 0.0 }
+  }
+
+  none
+}
+
+pub fn to_csv(lines: [Line], names: [RouteName], counted: Survey, dates: DateCount) -> Text {
   var out = csv.Writer.for_programs(',')
   out.write_row([
     "route", "from_days_out", "to_days_out", "refresh_minutes", "checks_a_day",
@@ -113,7 +131,7 @@ pub fn to_csv(lines: [Line], names: [RouteName], dates: DateCount) -> Text {
       "{line.days.last}",
       "{line.minutes}",
       "{line.checks}",
-      written_gain(in_surprises(line.avoided, dates)),
+      line.estimate(counted, dates).map(written_gain) else "",
       line.check_times().map(time => "{time}").join(" "),
     ])
   }

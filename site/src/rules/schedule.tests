@@ -8,7 +8,7 @@ fn plan_for(fares: [Int]) -> Plan {
   Plan(Ranking(fares.map(fare => Check { fare, nth: 1, worth: 500_000 })), fares.size)
 }
 
-fn csv_for(plan: Plan) -> Text { to_csv(schedule(plan), invented_routes, 28) }
+fn csv_for(plan: Plan) -> Text { to_csv(schedule(plan), invented_routes, Survey([]), 28) }
 
 test "days share a line only if they're neighbors on one route, with one interval" {
   expect csv_for(plan_for([0, 0, 1, 2, 3, 5, 59, 60])).lines() == [

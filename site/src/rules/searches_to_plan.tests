@@ -17,7 +17,7 @@ fn plan_from(searches: [Search], budget: Size) -> Plan {
 
 fn advice(searches: [Search], budget: Size) -> (Plan, Text) {
   plan = plan_from(searches, budget)
-  (plan, to_csv(schedule(plan), invented_routes, 28))
+  (plan, to_csv(schedule(plan), invented_routes, Survey(searches), 28))
 }
 
 // Bills a checkout again with these extras and this move of the fare, in cents.

@@ -27,8 +27,9 @@ pub fn tenths(estimate: F64?) -> Text {
   if is_too_small(known, 0.1) { "< 0.1" } else { known.to_fixed(1) }
 }
 
-pub fn hundredths(estimate: F64) -> Text {
-  if is_too_small(estimate, 0.01) { "< 0.01" } else { estimate.to_fixed(2) }
+pub fn hundredths(estimate: F64?) -> Text {
+  known = estimate else return "unknown"
+  if is_too_small(known, 0.01) { "< 0.01" } else { known.to_fixed(2) }
 }
 
 pub fn roughly(estimate: F64) -> Text {

@@ -131,6 +131,24 @@ test "fares with no checkouts nearby get the minimum, at a cost that's unknown" 
   expect_no_cost(tab)
 }
 
+test "the schedule tells checks that avoid nothing from those whose gain is unknown" {
+  tab = open_tab("/")
+
+  // This fare that held is evidence for 2 days out, but not for the days before it.
+  open_log(tab, log_of(small_rows + ["2027-01-07,SFO-SEA,3,60,150,150,,,,no"]))
+  tab.type(field, "12 hours")
+  tab.type("Price checks a day", "9")
+  expect schedule_lines(tab) == [
+    "ATL-ORD,0,2,720,3,,720",
+    "JFK-LAX,0,2,720,3,0.188,720",
+    "SFO-SEA,0,2,720,3,0.000000,720",
+  ]
+  gains = css(".schedule tbody td:nth-child(5)")
+  expect tab.texts(gains) == ["0.19", "0.00", "unknown"]
+  tab.type("Most days out", "1")
+  expect tab.texts(gains).count(gain => gain == "unknown") == 2
+}
+
 test "a budget that can't cover the minimum is kept to, and the page says so" {
   tab = open_tab("/")
   tab.type(field, "1 hour")

@@ -7,11 +7,10 @@ import ../dashboard
 import ../planner
 import ../rules/focus { Days }
 import ../rules/network { RouteName }
-import ../rules/risk { DateCount, in_surprises }
 import ../rules/schedule { Line, schedule, to_csv }
 import ../rules/words { day_span, hundredths, interval }
 
-data Row { route: Text, first: Int, last: Int, minutes: Int, checks: Int, avoided: F64 }
+data Row { route: Text, first: Int, last: Int, minutes: Int, checks: Int, avoided: F64? }
 Row is fields.Fields
 
 pub view ScheduleTable() {
@@ -26,7 +25,13 @@ pub view ScheduleTable() {
     column("avoided", "Surprises avoided a day"),
   ]
   live table = data_table.table(
-    @lines.map(line => row_for(line, dashboard.routes[line.route], dashboard.dates)),
+    @lines.map(
+      line => row_for(
+        line,
+        dashboard.routes[line.route],
+        line.estimate(dashboard.survey, dashboard.dates),
+      )
+    ),
     row => "{row.route} {row.first}",
     @columns,
     @query,
@@ -47,7 +52,10 @@ pub view ScheduleTable() {
         class="small"
         disabled={@lines.is_empty()}
         on.click={Files.download(
-          File([to_csv(@lines, dashboard.routes, dashboard.dates)], "refresh-schedule.csv")
+          File(
+            [to_csv(@lines, dashboard.routes, dashboard.survey, dashboard.dates)],
+            "refresh-schedule.csv",
+          )
         )}
       >
         <Icon name={icons.download}/>"Download CSV"
@@ -72,13 +80,13 @@ pub view ScheduleTable() {
   </section>
 }
 
-fn row_for(line: Line, name: RouteName, dates: DateCount) -> Row {
+fn row_for(line: Line, name: RouteName, avoided: F64?) -> Row {
   Row {
     route: name.title(),
     first: line.days.first,
     last: line.days.last,
     minutes: line.minutes,
     checks: line.checks,
-    avoided: in_surprises(line.avoided, dates),
+    avoided,
   }
 }
