@@ -24,8 +24,8 @@ function usualRow(i) {
 const shortRow = "2027-01-04,JFK-LAX,0,0,1,2,,,,\n";
 
 const logs = [
-  { name: "usual.csv", rows: 350_000, row: usualRow, seconds: 10 },
-  { name: "densest.csv", rows: 1_612_900, row: () => shortRow, seconds: 50 },
+  { name: "usual.csv", rows: 350_000, row: usualRow, seconds: 10, outcome: /takes 3,450 checks/ },
+  { name: "densest.csv", rows: 1_612_900, row: () => shortRow, seconds: 50, outcome: /nothing/ },
 ];
 
 const chrome = [process.env.CHROME, process.env.CHROME_PATH, "chromium", "google-chrome"].find(
@@ -81,8 +81,13 @@ try {
   };
   const textOf = async (selector) => (await find(selector, "?.textContent")).value;
 
+  const chooseMinimum = async (value) => {
+    await find("#minimum", `.value = "${value}"`);
+    await find("#minimum", `.dispatchEvent(new Event("change", { bubbles: true }))`);
+  };
+
   while (!(await textOf(".summary"))) await sleep(50);
-  for (const { name, rows, row, seconds } of logs) {
+  for (const { name, rows, row, seconds, outcome } of logs) {
     const file = path.join(folder, name);
     fs.writeFileSync(file, header + Array.from({ length: rows }, (_, i) => row(i)).join(""));
     const { objectId } = await find("input[type=file]");
@@ -101,6 +106,14 @@ try {
     assert(saidReading, `the page never said that it was reading ${name}`);
     assert((await textOf(".counts")).startsWith(`${rows.toLocaleString("en-US")} rows used, 0 out`));
     assert.match(await textOf(".focus-bar a"), /^\d+ checks a day would avoid [\d.]+ surprises/);
+
+    const chosenAt = elapsed();
+    await chooseMinimum("one_hour");
+    while (!(await textOf(".cost")) && elapsed() < chosenAt + 5) await sleep(10);
+    console.log(`a minimum took ${(elapsed() - chosenAt).toFixed(2)} s more`);
+    assert(elapsed() < chosenAt + 5, `${name} wasn't planned with a minimum within 5 s`);
+    assert.match(await textOf("#minimum-outcome"), outcome);
+    await chooseMinimum("no_minimum");
   }
 } finally {
   send("Browser.close");
