@@ -61,6 +61,7 @@ pub fn spend_with_minimum(take unplanned: List<Fare>, budget: Int, hours: Int) -
         is_due = it.day < 3 and it.checks == checks
         if is_due { it.avoided_by(checks + 1) - it.avoided() } else { -1.0 }
       }) else break
+
       if planned[best].day >= 3 or planned[best].checks > checks { break }
       planned[best].checks += 1
       left -= 1

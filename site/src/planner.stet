@@ -14,11 +14,13 @@ pub live budget = read_budget(@typed_budget)
 // All the checks are ranked once, so brushing only has to filter them.
 live all_risks = risks(dashboard.survey, dashboard.dates)
 live all_checks = Ranking(useful_checks(@all_risks, dashboard.dates))
+
 live all_with_minimum =
   Ranking(wanted_checks(@all_risks, dashboard.dates, @minimum, dashboard.routes.size))
 
 // `worst_first` takes no notice of the minimum, and `ranking` is what the plan follows.
 pub live worst_first = @all_checks.within(dashboard.focus)
+
 pub live ranking = if @minimum == :no_minimum {
   @worst_first
 } else {

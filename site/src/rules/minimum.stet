@@ -16,5 +16,7 @@ pub fn is_last_minute(fare: FareId) -> Bool { day_of(fare) <= 2 }
 
 // The numbers that a smaller network leaves over aren't fares on sale, so they're owed nothing.
 pub fn Minimum.checks_for(self, fare: FareId, route_count: RouteCount) -> Size {
+  claim if fare % 60 > 2 or fare >= 60 * route_count { result == 0 }
+
   if is_last_minute(fare) and route_of(fare) < route_count { @checks } else { 0 }
 }

@@ -48,6 +48,15 @@ pub fn Ranking.best(self, budget: Size) -> [Check] {
     }
   }
 
+  // A budget that's short of the minimum buys nothing else, and no fare gets a round ahead.
+  claim every bought in result {
+    every passed_over in @checks[result.size..] {
+      if passed_over.is_required {
+        bought.is_required and min(bought.nth, most_checks) <= passed_over.nth
+      }
+    }
+  }
+
   @checks.first_items(budget)
 }
 

@@ -119,14 +119,37 @@ pub fn wanted_checks(
   route_count: RouteCount,
 ) -> List<Check> {
   claim stays_hourly(result)
+  claim every fare in 0..fare_count {
+    result.count(check => check.fare == fare and check.is_required)
+      == if fare < by_fare.size { minimum.checks_for(fare, route_count) } else { 0 }
+  }
+
+  // Only the minimum can call for a check that avoids nothing.
+  claim every check in result { check.is_required or check.worth > 0 }
 
   var checks = List<Check>()
   for fare, risk in by_fare {
+    invariant every other in 0..fare_count {
+      checks.count(check => check.fare == other and check.is_required)
+        == if other < fare { minimum.checks_for(other, route_count) } else { 0 }
+    }
+
     required = minimum.checks_for(fare, route_count)
     for nth in 1..most_checks + 1 {
       invariant every other in 0..fare_count {
         checks.count(check => check.fare == other)
           <= if other < fare { most_checks } else if other == fare { nth - 1 } else { 0 }
+      }
+
+      invariant every other in 0..fare_count {
+        checks.count(check => check.fare == other and check.is_required)
+          == if other < fare {
+            minimum.checks_for(other, route_count)
+          } else if other == fare {
+            min(nth - 1, required)
+          } else {
+            0
+          }
       }
 
       avoided = risk.surprises_with(nth - 1) - risk.surprises_with(nth)
