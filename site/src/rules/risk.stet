@@ -129,11 +129,6 @@ pub fn wanted_checks(
 
   var checks = List<Check>()
   for fare, risk in by_fare {
-    invariant every other in 0..fare_count {
-      checks.count(check => check.fare == other and check.is_required)
-        == if other < fare { minimum.checks_for(other, route_count) } else { 0 }
-    }
-
     required = minimum.checks_for(fare, route_count)
     for nth in 1..most_checks + 1 {
       invariant every other in 0..fare_count {
@@ -176,6 +171,8 @@ pub proof fn unknown_quotes_change_no_risk(a: Survey, b: Survey, dates: DateCoun
   } by {
     // Each side is the same as its checkouts alone, and those are equal.
     only_checkouts_are_pooled(a.searches, fare)
+
+    // The same goes for the other side.
     only_checkouts_are_pooled(b.searches, fare)
   }
 }

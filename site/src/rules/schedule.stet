@@ -58,6 +58,7 @@ pub fn schedule(plan: Plan) -> List<Line> {
 
   var lines = List<Line>()
   for fare in 0..fare_count {
+    // Joining a fare to the last line keeps that line true to the plan.
     invariant every line in lines { line.follows(plan) }
     invariant every other in 0..fare_count {
       lines.count(line => line.names(other))

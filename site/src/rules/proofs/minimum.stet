@@ -41,7 +41,6 @@ pub proof fn last_minute_fares_are_fresh(
   fare = fare_id(route, day)
   last_minute_fares_are_owed(minimum, route_count, route, day)
   if wanted_checks(by_fare, dates, minimum, route_count) returns wanted {
-    prove required_for(wanted, fare) == minimum.checks_for(fare, route_count)
     ranking_keeps_required_checks(wanted, focus, fare)
     ranking = Ranking(wanted).within(focus)
     if budget >= ranking.required() {
@@ -82,16 +81,11 @@ proof fn last_minute_fares_are_owed(
 proof fn ranking_keeps_required_checks(checks: [Check], focus: Focus, fare: FareId) {
   require stays_hourly(checks), focus.has(route_of(fare), day_of(fare))
   claim required_for(Ranking(checks).within(focus).checks, fare) == required_for(checks, fare)
-
-  prove required_for(Ranking(checks).checks, fare) == required_for(checks, fare)
 }
 
 proof fn enough_checks_keep_the_promise(plan: Plan, minimum: Minimum, fare: FareId) {
   require plan.checks[fare] >= minimum.checks
   claim plan.intervals()[fare] <= 60 * promised_hours(minimum)
-
-  prove spaces_evenly(plan.intervals()[fare], plan.checks[fare])
-  prove plan.intervals()[fare] <= 60 * promised_hours(minimum) by { cases minimum }
 }
 
 proof fn required_checks_are_bought(ranking: Ranking, budget: Size, fare: FareId) {
@@ -101,9 +95,6 @@ proof fn required_checks_are_bought(ranking: Ranking, budget: Size, fare: FareId
 
   bought = ranking.best(budget)
   passed_over = ranking.checks[bought.size..]
-  prove ranking.checks == bought + passed_over
-  prove ranking.required()
-    == bought.count(check => check.is_required) + passed_over.count(check => check.is_required)
 
   // If a required check were passed over, all that were bought would be required too, which is more
   // than there are.
@@ -112,9 +103,4 @@ proof fn required_checks_are_bought(ranking: Ranking, budget: Size, fare: FareId
     prove bought.count(check => check.is_required) == budget
     prove passed_over.count(check => check.is_required) > 0
   }
-
-  prove every check in passed_over { not check.is_required }
-  prove passed_over.count(check => check.fare == fare and check.is_required) == 0
-  prove bought.count(check => check.fare == fare)
-    >= bought.count(check => check.fare == fare and check.is_required)
 }
