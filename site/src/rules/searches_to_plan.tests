@@ -3,20 +3,22 @@
 import ./destinations { invented_routes }
 import ./focus { Focus }
 import ./invent { invent }
+import ./minimum { Minimum }
 import ./network { fare_id }
 import ./plan { Plan, Ranking }
-import ./risk { risks, useful_checks }
+import ./risk { risks, wanted_checks }
 import ./samples { billed, left, london, miami, moved }
 import ./schedule { schedule, to_csv }
 import ./search { Checkout, Search }
 import ./survey { Survey }
 
-fn plan_from(searches: [Search], budget: Size) -> Plan {
-  Plan(Ranking(useful_checks(risks(Survey(searches), 28), 28)).within(Focus {}), budget)
+fn plan_from(searches: [Search], budget: Size, minimum: Minimum = :no_minimum) -> Plan {
+  checks = wanted_checks(risks(Survey(searches), 28), 28, minimum, invented_routes.size)
+  Plan(Ranking(checks).within(Focus {}), budget)
 }
 
-fn advice(searches: [Search], budget: Size) -> (Plan, Text) {
-  plan = plan_from(searches, budget)
+fn advice(searches: [Search], budget: Size, minimum: Minimum = :no_minimum) -> (Plan, Text) {
+  plan = plan_from(searches, budget, minimum: minimum)
   (plan, to_csv(schedule(plan), invented_routes, Survey(searches), 28))
 }
 
@@ -50,7 +52,11 @@ fn Shopper.quote(self) -> Search {
   left(route: if @is_miami { miami } else { london }, days_out: @day)
 }
 
-test "extras, drops and unknown quotes leave the plan alone" (shoppers: List<Shopper>, budget: u8) {
+test "extras, drops and unknown quotes leave the plan alone" (
+  shoppers: List<Shopper>,
+  budget: u8,
+  minimum: Minimum,
+) {
   var bare = List<Search>()
   var loaded = List<Search>()
   var dropped = List<Search>()
@@ -72,6 +78,11 @@ test "extras, drops and unknown quotes leave the plan alone" (shoppers: List<Sho
   expect advice(loaded, budget) == usual
   expect advice(dropped, budget) == usual
   expect advice(crowded, budget) == usual
+
+  with_minimum = advice(bare, budget, minimum: minimum)
+  for searches in [loaded, dropped, crowded] {
+    expect advice(searches, budget, minimum: minimum) == with_minimum
+  }
 
   // A planner that ignored the rises too would pass the rest.
   has_rise = shoppers.any(it => (it.change else 0) > 0)

@@ -41,3 +41,17 @@ test "a replay is put away when its budget, its focus or its searches change" {
     expect tab.texts(css(".replay .count"))[1] == "?"
   }
 }
+
+test "a replay follows the minimum" {
+  tab = open_tab("/")
+  tab.click("New York")
+  tab.type("Price checks a day", "40")
+  tab.type("Refresh last-minute fares at least every", "2 hours")
+  tab.click("Replay with this plan")
+
+  fares = plain_plan.spend_with_minimum(plain_plan.fares(invent(1), [:new_york], 0, 59), 40, 2)
+  intervals = fares.map(it => 1440.ceil_div(it.checks + 1)) + List.filled(540, 1440)
+  after = plain.within(invent_with_refreshes(1, intervals), [:new_york], 0, 59)
+  expect intervals[..3] == [120, 120, 120]
+  expect tab.texts(css(".replay .count"))[1] == plain.rises(after).with_commas()
+}
