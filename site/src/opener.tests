@@ -289,3 +289,35 @@ test "a file of 50 MB opens, and one byte more is refused" {
   open_log(tab, padded)
   expect text_of(tab, ".counts").starts_with("6 rows used,")
 }
+
+// Line 3 ends as given, and the two rows after it rose.
+fn log_with_notes(ending: Str) -> Text {
+  """
+    {header},agent,note
+    2027-01-04,JFK-LAX,0,60,200,200,,,,no,web,ok
+    2027-01-04,JFK-LAX,0,60,200,200,,,,no,{ending}
+    2027-01-04,JFK-LAX,0,900,200,230,,,,no,web,ok
+    2027-01-04,JFK-LAX,0,900,200,230,,,,no,web,"ok"
+    """
+}
+
+test "broken quoting refuses a file, even after a stray CR" {
+  tab = open_tab("/")
+  for (note, line) in [("\"cut short", 5), ("24\" bag", 3)] {
+    open_log(tab, log_with_notes("web,{note}"))
+    reason = text_of(tab, ".refusal")
+    expect reason.starts_with("log.csv wasn't opened. Its quoting is broken on line {line}: ")
+
+    open_log(tab, log_with_notes("web\r,{note}"))
+    expect text_of(tab, ".refusal") == reason
+    expect tab.texts(css(".summary .figure")) == plain.headline_figures(invent(1))
+  }
+}
+
+test "a row with a stray CR and sound quoting is one unreadable row" {
+  tab = open_tab("/")
+  open_log(tab, log_with_notes(each("web\r,ok", "web\r,\"two\nlines\"")))
+  expect text_of(tab, ".counts").starts_with("3 rows used, 0 out of range and 1 unreadable.")
+  expect tab.texts(css(".unreadable li"))
+    == ["Line 3: it has a carriage return that doesn't end the line."]
+}
