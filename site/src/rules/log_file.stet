@@ -24,23 +24,35 @@ pub fn read_log(text: Str) -> Reading {
 }
 
 fn read_rows(text: Str) -> Ledger {
-  var header: Header? = none, ledger = Ledger()
+  var header: Header? = none, ledger = Ledger(), has_stray_return = false
   var rows = csv.line_reader_with(csv.Options {
     leniency: csv.Leniency { trim_around_quotes: true },
     max_row_bytes: 2 * most_bytes,
   })
 
-  for line in text.split('\n') {
+  for raw in text.split('\n') {
     // The reader counts an empty line and skips it, but would take a line of spaces for a row.
-    match rows.add_line(if line.is_blank() and not rows.is_mid_row() { "" } else { line }) {
+    line = if raw.is_blank() and not rows.is_mid_row() { "" } else { raw }
+
+    // It also stops checking a row's quotes at a stray CR, so it's only shown one in the header,
+    // where that refuses the file.
+    mended = if header is none { none } else { space_out_stray_returns(line, rows.is_mid_row()) }
+    if mended is not none { has_stray_return = true }
+
+    match rows.add_line(mended else line.bytes) {
       :need_input => {}
       :row => if header is some(known) {
-        ledger.add(rows.line, known.judge(rows.row))
+        verdict: Verdict = if has_stray_return {
+          :unreadable(:stray_return)
+        } else {
+          known.judge(rows.row)
+        }
+
+        ledger.add(rows.line, verdict)
+        has_stray_return = false
       } else {
         header = read_header(rows.row)
       }
-      // This spoils just its own row, where a misplaced quote leaves it unclear where rows end.
-      :invalid(:bare_cr) if header is not none => ledger.add(rows.line, :unreadable(:stray_return))
       :invalid(kind) => fail Refusal.broken_csv(csv.ParseError { line: rows.error_line(), kind })
     }
   }
@@ -52,6 +64,21 @@ fn read_rows(text: Str) -> Ledger {
   // A file with no header is missing every column.
   if header is none { _ = read_header([]) }
   ledger
+}
+
+// Puts a space for each CR that's outside quotes and doesn't end the line, or gives none if there's
+// no such CR. The reader lets a line end in CR CR LF too.
+fn space_out_stray_returns(line: Str, starts_in_quotes: Bool) -> List<u8>? {
+  content = line.trim_suffix("\r").trim_suffix("\r")
+  if not content.has('\r') { return none }
+
+  var mended = line.bytes.list(), is_in_quotes = starts_in_quotes
+  for at, c in content.bytes {
+    if c == '"' { is_in_quotes = not is_in_quotes }
+    if c == '\r' and not is_in_quotes { mended[at] = ' ' }
+  }
+
+  if mended == line.bytes { none } else { mended }
 }
 
 fn read_header(cells: [Text]) -> Header {
