@@ -19,11 +19,14 @@ async function inPage(work, ...values) {
   return reply.result.value;
 }
 
-// Takes a picture, and leaves the page a `colorAt` that reads it.
-async function takePicture(scheme, forced = "active") {
+async function setColors(scheme, forced) {
   const media = { "forced-colors": forced, "prefers-color-scheme": scheme, "prefers-reduced-motion": "reduce" };
   const features = Object.entries(media).map(([name, value]) => ({ name, value }));
   await send("Emulation.setEmulatedMedia", { features });
+}
+
+// Takes a picture, and leaves the page a `colorAt` that reads it.
+async function takePicture() {
   await inPage(async (png) => {
     const image = await createImageBitmap(new Blob([Uint8Array.from(atob(png), (c) => c.charCodeAt(0))]));
     const context = new OffscreenCanvas(image.width, image.height).getContext("2d");
@@ -36,7 +39,8 @@ async function takePicture(scheme, forced = "active") {
   }, (await send("Page.captureScreenshot")).data);
 }
 
-// How each element looks. `colors` are all those inside its edges, and `middle` is the one at its center.
+// How each element looks. `colors` are all those inside its edges, and `middle` is the one at its
+// center. One that `isFull` is hidden behind the bar inside it.
 const looksOf = (selector) =>
   inPage((selector) => [...document.querySelectorAll(selector)].map((element) => {
     const { x, y, width, height } = element.getBoundingClientRect();
@@ -46,7 +50,8 @@ const looksOf = (selector) =>
     }
 
     const middle = colorAt(x + width / 2, y + height / 2);
-    return { middle, colors: [...colors].sort(), shade: element.dataset.shade };
+    const isFull = element.firstElementChild?.getBoundingClientRect().width >= width - 4;
+    return { middle, colors: [...colors].sort(), isFull, shade: element.dataset.shade };
   }), selector);
 
 const pageColor = () => inPage(() => colorAt(1, innerHeight - 1));
@@ -132,9 +137,41 @@ async function checkUnknownFares() {
   }
 }
 
+// A mark is any element that has a background and no words, so this covers those added in future.
+const findMarks = () =>
+  inPage(() => [...document.querySelectorAll(".page *")].flatMap((element) => {
+    const { backgroundColor, backgroundImage } = getComputedStyle(element);
+    const isPainted = backgroundColor !== "rgba(0, 0, 0, 0)" || backgroundImage !== "none";
+    element.toggleAttribute("data-mark", isPainted && !element.textContent && !element.matches("button, input"));
+    if (!element.hasAttribute("data-mark")) return [];
+
+    const section = element.closest("section")?.className;
+    const name = `${element.localName}.${element.className} in ${section}`;
+    return [{ section, name, paint: `${backgroundColor} ${backgroundImage}` }];
+  }));
+
+// No mark vanishes, and two in a section that are usually painted differently don't look alike.
+async function checkMarks(marks) {
+  const page = await pageColor(), paints = new Map(), faults = new Set();
+  for (const [i, { colors, isFull }] of (await looksOf("[data-mark]")).entries()) {
+    if (colors.length === 0 || isFull) continue;
+    const { section, name, paint } = marks[i], look = `${section} ${colors.join(" ")}`;
+    if (colors.every((color) => color === page)) faults.add(`${name} vanishes`);
+    else if ((paints.get(look) ?? paint) !== paint) faults.add(`${name} looks like another mark`);
+    paints.set(look, paint);
+  }
+
+  assert(marks.length > 240);
+  assert.deepEqual([...faults], []);
+}
+
 async function inBothSchemes(checks) {
   for (const scheme of ["light", "dark"]) {
-    await takePicture(scheme);
+    await setColors(scheme, "none");
+    const marks = await findMarks();
+    await setColors(scheme, "active");
+    await takePicture();
+    await checkMarks(marks);
     await checks();
   }
 }
