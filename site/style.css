@@ -218,3 +218,14 @@ section > header {
 @media (prefers-reduced-motion: reduce) {
   * { transition: none !important }
 }
+
+/* High contrast mode wipes out backgrounds, which are all that these marks are drawn with. */
+@media (forced-colors: active) {
+  :root {
+    --panel: Canvas;
+    --blank: color-mix(in srgb, CanvasText 12%, Canvas);
+    --unknown: CanvasText;
+  }
+
+  .shade, .swatch, .split-bar, .rises-by-day, .track, .window { forced-color-adjust: none }
+}

@@ -29,3 +29,13 @@
 
 /* The thumbs point with their inner edges, which this lines up with the first and last days. */
 .day-slider { margin-inline: calc(100% / 120 - 16px) }
+
+/* The browser's own sliders, which the look falls back to, would each fill from their left end. */
+@media (forced-colors: active) {
+  .day-slider :global(input) {
+    --ring: CanvasText;
+    --input: color-mix(in srgb, CanvasText 30%, Canvas);
+    appearance: none;
+    forced-color-adjust: none;
+  }
+}

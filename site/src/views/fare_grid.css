@@ -55,3 +55,19 @@
   border-radius: 2px;
   vertical-align: -0.1rem;
 }
+
+@media (forced-colors: active) {
+  /* The shades are further apart, and run from the person's own background to their text color. */
+  .shade[data-shade="1"] { --fill: color-mix(in srgb, var(--shade-4) 42%, Canvas) }
+  .shade[data-shade="2"] { --fill: color-mix(in srgb, var(--shade-4) 70%, Canvas) }
+  .shade[data-shade="3"] { --fill: var(--shade-4) }
+  .shade[data-shade="4"] { --fill: color-mix(in srgb, var(--shade-4) 60%, CanvasText) }
+  .shade[data-shade="5"] { --fill: color-mix(in srgb, var(--shade-4) 20%, CanvasText) }
+
+  /* Fading alone is too faint here, so a fare outside the focus is shorter too. */
+  .fare-grid .shade.faded {
+    --strength: 60%;
+    padding-block: calc(var(--row-height) / 3);
+    background-clip: content-box;
+  }
+}

@@ -52,3 +52,7 @@
   border-radius: 2px 2px 0 0;
   background: var(--rose);
 }
+
+@media (forced-colors: active) {
+  .rises-by-day .faded { opacity: 0.6 }
+}
