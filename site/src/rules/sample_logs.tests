@@ -38,3 +38,8 @@ pub fn route_code(index: Int) -> Text { "JFK-W{Char(65 + index / 26)}{Char(65 + 
 pub fn rows_for_routes(count: Size) -> List<Text> {
   List.filled_by(count, i => "2027-01-04,{route_code(i)},0,900,200,230,,,,no")
 }
+
+// This many checkouts at one final price, for a quote of $200 that was ten hours old.
+pub fn checkouts(count: Size, price: Str, day: Int, route: Str = "JFK-LAX") -> List<Text> {
+  List<Text>.filled(count, "2027-01-04,{route},{day},600,200,{price},,,,no")
+}

@@ -1,8 +1,10 @@
 import test_tabs { BrowserTab, css, open_tab }
+import ../opener { open_log }
 import ../plain
 import ../plain_plan
 import ../rules/invent { invent }
 import ../rules/destinations { Destination }
+import ../rules/sample_logs { checkouts, log_of }
 
 with test_tabs
 
@@ -118,6 +120,44 @@ test "an even spread is over the fares in focus" {
   // Sixty fares get two checks each, and half of them get a third.
   fares = plain_plan.fares(invent(1), [:london], 0, 59)
   expect figures(tab)[1] == fares.sum(it => (it.avoided_by(2) + it.avoided_by(3)) / 2.0).to_fixed(1)
+}
+
+// With their neighbors, these make 8 of the route's 60 fares known.
+fn one_busy_week() -> List<Text> {
+  [0, 1, 2, 3, 4, 5, 6].flat_map(day => checkouts(20, "230", day) + checkouts(80, "200", day))
+}
+
+test "an even spread leaves out the unknown fares, and says so" {
+  tab = open_tab("/")
+  details = css(".budget-row .detail")
+  expect figures(tab) == ["112.6", "74.1", "600"]
+  expect tab.texts(details)[1] == "avoided a day with the same budget"
+
+  open_log(tab, log_of(one_busy_week()))
+  tab.type("Price checks a day", "8")
+  expect figures(tab) == ["65.0", "64.7", "8"]
+  expect tab.texts(details)[0].ends_with("That leaves out 52 fares with no checkouts nearby.")
+  expect tab.texts(details)[1]
+    == "avoided a day with the same budget, spread over 8 fares with checkouts nearby"
+
+  tab.type("Most days out", "7")
+  expect figures(tab) == ["65.0", "64.7", "8"]
+  expect tab.texts(details)[1] == "avoided a day with the same budget"
+
+  tab.type("Most days out", "30")
+  tab.type("Fewest days out", "20")
+  expect figures(tab) == ["unknown", "unknown", "0"]
+  expect tab.texts(details)[1] == "avoided a day with the same budget"
+}
+
+test "a route with no checkouts takes a minimum from the plan, and nothing from the even spread" {
+  tab = open_tab("/")
+  open_log(tab, log_of(one_busy_week() + ["2027-01-04,ATL-ORD,0,600,200,,,,,"]))
+  tab.type("Price checks a day", "8")
+  tab.type("Refresh last-minute fares at least every", "12 hours")
+  expect figures(tab) == ["46.2", "64.7", "8"]
+  expect tab.is_visible("The minimum costs 18.8 a day in surprises avoided.")
+  expect tab.texts(css(".budget-row .detail"))[1].contains("over 8 fares")
 }
 
 test "surprises that are too few to round to a tenth are called under 0.1" {
