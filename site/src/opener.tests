@@ -234,7 +234,7 @@ fn money(cents: Int) -> Text {
 }
 
 // Writes invented searches as a log's rows, spread over the days from `first_day` to `last_day`.
-fn rows_for(searches: [Search], first_day: Int, last_day: Int) -> List<Text> {
+pub fn rows_for(searches: [Search], first_day: Int, last_day: Int) -> List<Text> {
   dates = List.filled_by(last_day - first_day + 1, i => "{date_after(first_day + i)}")
   var rows = List<Text>()
   for i, search in searches {

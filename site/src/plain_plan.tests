@@ -4,7 +4,7 @@ import ./plain
 import ./rules/destinations { Destination }
 import ./rules/search { Search }
 
-pub data Fare { route: Destination, day: Int, surprises: F64, pace: F64, checks: Int = 0 }
+pub data Fare { route: Destination, day: Int, is_known: Bool, surprises: F64, pace: F64, checks: Int = 0 }
 
 fn stale(rises: F64) -> F64 { 1.0 - (1.0 - (-rises).exp()) / rises }
 
@@ -35,7 +35,8 @@ pub fn fares(
         for _ in 0..200 { pace *= share / stale(pace) }
       }
 
-      found.push(Fare { route, day, surprises: rises / F64(dates * (to - from + 1)), pace })
+      is_known = pool.any(it => it.checkout is not none)
+      found.push(Fare { route, day, is_known, surprises: rises / F64(dates * (to - from + 1)), pace })
     }
   }
 
@@ -69,4 +70,15 @@ pub fn spend_with_minimum(take unplanned: List<Fare>, budget: Int, hours: Int) -
   }
 
   spend(planned, left)
+}
+
+// Each known fare gets an equal part of the budget, up to a check an hour. Part of a check avoids
+// that part of what the whole one would.
+pub fn avoided_evenly(all: [Fare], budget: Int) -> F64? {
+  known = all.filter(it => it.is_known)
+  if known.is_empty() { return none }
+
+  share = min(F64(budget) / F64(known.size), 23.0)
+  (whole, part) = (share.floor().to_int_clamped(0, 23), share - share.floor())
+  known.sum(it => (1.0 - part) * it.avoided_by(whole) + part * it.avoided_by(whole + 1))
 }

@@ -4,9 +4,9 @@ import ./rules/destinations { Destination }
 import ./rules/samples { denver, left, miami, moved }
 import ./rules/search { Checkout }
 
-data GivenSearches { all: List<Search> }
+pub data GivenSearches { all: List<Search> }
 
-GivenSearches is SearchLog {
+pub GivenSearches is SearchLog {
   fn searches(self, _seed: Int) -> List<Search> { @all }
 }
 
