@@ -38,7 +38,7 @@ fn expect_small_log(tab: BrowserTab) {
     "2 of 4 checkouts",
     "of 6 searches never reached checkout",
   ]
-  expect tab.texts(css(".budget-row .figure")) == ["0.2", "< 0.1", "3"]
+  expect tab.texts(css(".budget-row .figure")) == ["0.2", "0.2", "3"]
   expect tab.texts(css(".budget-row .detail"))[0]
     == "of about 0.4 a day, or 55.4%. That leaves out 117 fares with no checkouts nearby."
   expect schedule_lines(tab) == ["JFK-LAX,0,0,480,2,0.155,480 960", "JFK-LAX,1,1,720,1,0.075,720"]

@@ -37,11 +37,12 @@ pub live longest_wait =
 
 pub live surprises_today = dashboard.fares.sum(fare => @all_risks[fare].surprises)
 pub live unknown_fares = count_unknown(dashboard.survey, dashboard.fares)
-pub live is_known = @unknown_fares < dashboard.fares.size
+pub live known_fares = dashboard.fares.size - @unknown_fares
+pub live is_known = @known_fares > 0
 
 // The estimates leave out the unknown fares, and are none if that leaves nothing.
 pub live avoided = if_known(@plan.avoided.sum())
-pub live avoided_evenly = if_known(@worst_first.avoided_evenly(@plan.budget, dashboard.fares.size))
+pub live avoided_evenly = spread_evenly(@plan.budget).map(parts => in_surprises(parts, dashboard.dates))
 
 // How many fewer surprises the plan avoids than it would with no minimum. A plan with no checks is
 // the same plan either way, even if its fares are unknown.
@@ -49,6 +50,12 @@ pub live minimum_cost: F64? = if @plan.checks.sum() == 0 {
   0.0
 } else {
   if_known(@worst_first.avoided_with(@plan.budget) - @plan.avoided.sum())
+}
+
+// What a budget avoids if it's all shared among the known fares. A check on an unknown one would
+// count as avoiding nothing, which would flatter the plan.
+pub fn spread_evenly(checks: Size) -> Int? {
+  if @is_known { @worst_first.avoided_evenly(checks, @known_fares) } else { none }
 }
 
 fn if_known(parts: Int) -> F64? {

@@ -87,6 +87,9 @@ view PlanFigures() {
   </Figure>
   <Figure kind="held" label="If spread evenly" figure={tenths(planner.avoided_evenly)}>
     "avoided a day with the same budget"
+    if planner.is_known and planner.unknown_fares > 0 {
+      ", spread over {planner.known_fares.with_noun("fare", "fares")} with checkouts nearby"
+    }
   </Figure>
   <Figure kind="planned" label="Checks used" figure={@spent.with_commas()}>
     "of {planner.plan.budget.with_commas()}"

@@ -14,14 +14,13 @@ pub view ReturnsChart(usual_end: Size) {
   live x_scale = scale_for(F64(min(max(usual_end, @spent), planner.ranking.checks.size)))
   live y_scale = fine_scale_for(planner.surprises_today)
   live budgets = List.filled_by(samples + 1, i => i * @x_scale.end() / samples)
-  live fares = dashboard.fares.size
 
   // The plan's line turns sharply at the budget that just meets the minimum.
   live turn = [planner.required_checks].filter(budget => 0 < budget < @x_scale.end())
   live planned =
     (@budgets + @turn).sorted().map(budget => spot(budget, planner.ranking.avoided_with(budget)))
   live evenly =
-    @budgets.map(budget => spot(budget, planner.worst_first.avoided_evenly(budget, @fares)))
+    @budgets.filter_map(budget => spot(budget, try planner.spread_evenly(budget)))
   live chosen = spot(@spent, planner.plan.avoided.sum())
   live ceiling = @y_scale.place(planner.surprises_today)
   live gain = planner.ranking.avoided_with(@spent + another) - planner.plan.avoided.sum()
