@@ -1,0 +1,49 @@
+// An amount that's small is never shown as none, nor a share that's nearly all as the whole.
+import test_tabs { css, open_tab }
+import ./opener { open_log }
+import ./rules/sample_logs { checkouts, date_after, log_of, route_code }
+
+with test_tabs
+
+// The same rows for each of the 3,000 fares of 50 routes.
+fn for_every_fare(rows: fn(Str, Int) -> List<Text>) -> List<Text> {
+  List.filled_by(3000, fare => rows(route_code(fare / 60), fare % 60)).flat_map(it => it)
+}
+
+test "a plan that avoids a sliver of the surprises doesn't say that it avoids none" {
+  tab = open_tab("/")
+  open_log(tab, log_of(for_every_fare((route, day) => {
+    checkouts(1, "230", day, route: route) + checkouts(4, "200", day, route: route)
+  })))
+
+  plan = css(".budget-row .outcome:first-of-type dd")
+  tab.type("Price checks a day", "1")
+  expect tab.texts(plan) == ["0.5", "of about 3000.0 a day, or < 0.1%"]
+  tab.type("Price checks a day", "0")
+  expect tab.texts(plan) == ["0.0", "of about 3000.0 a day, or 0.0%"]
+}
+
+test "one rise of 40 cents in 2,501 checkouts shows everywhere" {
+  tab = open_tab("/")
+  held = checkouts(2500, "200", 0)
+  open_log(tab, log_of(checkouts(1, "200.40", 0) + held))
+  expect tab.texts(css(".summary .figure")) == ["< 0.1%", "0.0%", "> 99.9%", "0"]
+  expect tab.texts(css(".summary .detail"))[0] == "1 checkout, up less than $1 on average"
+  expect tab.texts(css(".route-share, .hot-spots b")) == ["< 0.1%", "< 0.1%"]
+  expect tab.attribute(css(".age-panel .slice:nth-of-type(4)"), "data-tip")
+    == "9–12 hours old: 1 of 2,501 rose (< 0.1%), and 0 of 2,501 dropped (0.0%)"
+
+  open_log(tab, log_of(held))
+  expect tab.texts(css(".summary .figure")) == ["0.0%", "0.0%", "100.0%", "0"]
+}
+
+test "one check that's spread over 3,000 fares still avoids something" {
+  // The only rise in four weeks has its first three days to itself.
+  rise = checkouts(1, "230", 0, route: route_code(0))
+  held = for_every_fare((route, day) => checkouts(1, "200", day, route: route))[3..]
+  other_dates = List.filled_by(28, i => "{date_after(i)},{route_code(0)},0,600,200,,,,,")
+  tab = open_tab("/")
+  open_log(tab, log_of(rise + held + other_dates))
+  tab.type("Price checks a day", "1")
+  expect tab.texts(css(".budget-row .figure")) == ["< 0.1", "< 0.1", "1"]
+}
