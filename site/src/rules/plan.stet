@@ -67,6 +67,9 @@ pub fn Ranking.avoided_with(self, budget: Size) -> Int { @best(budget).sum(check
 pub fn Ranking.avoided_evenly(self, budget: Size, fares: Int) -> Int {
   require fares > 0
 
+  // However thinly a budget is spread, what it avoids isn't rounded away.
+  claim if budget > 0 and @checks.any(check => check.nth == 1 and check.worth > 0) { result > 0 }
+
   (each_gets, odd_checks) = (budget / fares, budget % fares)
   whole_rounds = @checks.sum(check => if check.nth <= each_gets { check.worth } else { 0 })
   next_round = @checks.sum(check => if check.nth == each_gets + 1 { check.worth } else { 0 })

@@ -26,3 +26,30 @@ test "estimates and intervals" {
   expect [0.049999, 0.05, 12.34].map(roughly) == ["under 0.1", "about 0.1", "about 12.3"]
   expect [45, 60, 206].map(minutes => interval(minutes)) == ["45 min", "1 h", "3 h 26 min"]
 }
+
+test "a share reads as none or as the whole only if it is, and otherwise to the nearest tenth" (
+  part: u16,
+  rest: u16,
+) {
+  for (count, others) in [(Int(part), Int(rest)), (part % 3, rest), (part, rest % 3)] {
+    if count + others == 0 { continue }
+    share = F64(count) / F64(count + others)
+    match percent(share) {
+      "0.0%" => expect count == 0
+      "100.0%" => expect others == 0
+      "< 0.1%" => expect 0.0 < share <= 0.0005
+      "> 99.9%" => expect 0.9995 <= share < 1.0
+      else => {
+        shown = percent(share).trim_suffix("%").to_float() else panic("not a number")
+        expect shown.is_near(100.0 * share, 0.050001)
+      }
+    }
+  }
+}
+
+test "an amount reads as $0 only if it's nothing" {
+  for cents in 0..200 {
+    expect (dollars(cents) == "$0") == (cents == 0)
+    expect (dollars(cents) == "less than $1") == (0 < cents < 50)
+  }
+}
