@@ -48,23 +48,23 @@ test "one check that's spread over 3,000 fares still avoids something" {
   expect tab.texts(css(".budget-row .figure")) == ["< 0.1", "< 0.1", "1"]
 }
 
-// This reads the whole page, so it also covers any place that gives a share or an average in future.
+// This reads the whole page, so it also covers any place that gives a share or an average in
+// future.
 test "where nothing is none or the whole, nothing on the page says so" {
   // At the youngest and oldest quotes, a few fares move by a cent, and nearly everyone books.
   rows = [0, 1439].flat_map(age => {
-    [(5000, "200", "yes"), (1, "200", "no"), (1, "200.01", "yes"), (1, "199.99", "yes")]
-      .flat_map(((count, price, booked)) => {
+    [(5000, "200", "yes"), (1, "200", "no"), (1, "200.01", "yes"), (1, "199.99", "yes")].flat_map(
+      ((count, price, booked)) => {
         row = "2027-01-04,JFK-LAX,0,{age},200,{price},,,,"
         List.filled(count, row + booked) + if price == "200" { [] } else { [row + "no"] }
-      })
+      }
+    )
   })
 
   tab = open_tab("/")
   open_log(tab, log_of(rows))
   page = " " + tab.screen().words().list().join(" ")
-  for untrue in [" 0.0%", " 100.0%", " $0 "] {
-    expect not page.contains(untrue)
-  }
+  for untrue in [" 0.0%", " 100.0%", " $0 "] { expect not page.contains(untrue) }
 
   for untrue in ["(0.0%", "(100.0%"] { expect tab.count(css("[data-tip*='{untrue}']")) == 0 }
   expect ["< 0.1%", "> 99.9%", "less than $1"].all(words => page.contains(words))

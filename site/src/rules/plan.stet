@@ -63,7 +63,7 @@ pub fn Ranking.best(self, budget: Size) -> [Check] {
 pub fn Ranking.avoided_with(self, budget: Size) -> Int { @best(budget).sum(check => check.worth) }
 
 // What the budget would avoid if this many fares all got an equal part of it. Where it doesn't
-// divide exactly, this is the average over which fares get the odd checks.
+// divide exactly, this is the average over which fares get the odd checks, rounded up.
 pub fn Ranking.avoided_evenly(self, budget: Size, fares: Int) -> Int {
   require fares > 0
 
@@ -73,7 +73,7 @@ pub fn Ranking.avoided_evenly(self, budget: Size, fares: Int) -> Int {
   (each_gets, odd_checks) = (budget / fares, budget % fares)
   whole_rounds = @checks.sum(check => if check.nth <= each_gets { check.worth } else { 0 })
   next_round = @checks.sum(check => if check.nth == each_gets + 1 { check.worth } else { 0 })
-  whole_rounds + next_round * odd_checks / fares
+  whole_rounds + (next_round * odd_checks).ceil_div(fares)
 }
 
 // `checks` has each fare's checks a day, and `avoided` has what they avoid.

@@ -32,7 +32,7 @@ test "a budget stays with the fares in focus" {
 
 test "an even spread gives every fare a check before any gets two" {
   expect [0, 1, 3, 4, 6, 60].map(budget => sample().avoided_evenly(budget, 3))
-    == [0, 50, 150, 163, 190, 190]
+    == [0, 50, 150, 164, 190, 190]
 }
 
 test "an interval that doesn't divide the day is rounded up" {

@@ -2,13 +2,19 @@
 import ./focus { Days, Focus, all_days }
 import ./network { RouteName }
 
+// A share is only shown as none, or as the whole, if that's what it is.
 pub fn percent(share: F64?) -> Text {
   known = share else return "unknown"
-  "{(known * 100.0).to_fixed(1)}%"
+  rounded = (known * 100.0).to_fixed(1)
+  if rounded == "0.0" and known > 0.0 { return "< 0.1%" }
+  if rounded == "100.0" and known < 1.0 { return "> 99.9%" }
+  "{rounded}%"
 }
 
-// Rounds to the nearest dollar.
-pub fn dollars(cents: Int) -> Text { "${((cents + 50) / 100).with_commas()}" }
+// Rounds to the nearest dollar, but not to nothing.
+pub fn dollars(cents: Int) -> Text {
+  if 0 < cents < 50 { "less than $1" } else { "${((cents + 50) / 100).with_commas()}" }
+}
 
 pub fn exact_dollars(cents: Int) -> Text {
   "${(cents / 100).with_commas()}.{(cents % 100).zero_pad(2)}"
