@@ -1,5 +1,7 @@
 import test_tabs { BrowserTab, css, open_tab }
+import ../opener { open_log }
 import ../rules/invent { invent }
+import ../rules/sample_logs { log_of }
 
 with test_tabs
 
@@ -37,6 +39,22 @@ test "the receipts come from the focus, which may have none of a kind" {
   tab.type("Fewest days out", "58")
   tab.type("Most days out", "58")
   expect tab.texts(css("[data-example=real_rise] p")) == ["No search in focus is like this."]
+}
+
+test "a held fare with both bags and another currency is shown where there's no plainer one" {
+  tab = open_tab("/")
+  both = "2027-01-04,JFK-LAX,0,60,200,263,35,20,8,yes"
+  bill = [20_000, 0, 3500, 2000, 800, 26_300].list()
+  open_log(tab, log_of([both]))
+  expect (amounts(tab, "extras"), amounts(tab, "currency")) == (bill, bill)
+  expect tab.texts(css(".stamp")) == ["Fare held", "Fare held"]
+  expect tab.count(css(".receipt p", text: "No search in focus is like this.")) == 3
+
+  open_log(tab, log_of([both, "2027-01-04,JFK-LAX,0,60,200,235,35,,,yes"]))
+  for _ in 0..10 {
+    expect (amounts(tab, "extras").last(), amounts(tab, "currency")) == (some(23_500), bill)
+    tab.click("Show other searches")
+  }
 }
 
 test "a receipt tells one search's story" {
