@@ -26,6 +26,14 @@ pub fn Example.find(self, searches: [Search], turn: Size) -> Search? {
   claim if result is some(found) { searches.has(found) and @fits(found) }
   claim if result is none { not searches.any(search => @fits(search)) }
 
+  // No held fare is denied by a receipt whose title is true of it, whatever else is on its bill.
+  claim every search in searches {
+    if search.checkout is some(paid) and search.outcome() == :held and result is none {
+      not (self == :extras and (paid.bags > 0 or paid.seats > 0))
+        and not (self == :currency and paid.exchange != 0)
+    }
+  }
+
   start = searches.size * ((37 * turn + 19 * Int(self) + 5) % 101) / 101
   if searches[start..].first_where(search => @fits(search)) is some(found) { return found }
   searches.first_where(search => @fits(search))
