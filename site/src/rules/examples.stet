@@ -11,17 +11,21 @@ pub table Example | title: Str {
 
 pub fn Example.fits(self, search: Search) -> Bool {
   paid = search.checkout else return self == :no_checkout
-  costs_more = paid.final_price > search.quoted
   match search.outcome() {
     :rose => self == :real_rise
-    :dropped => self == :hidden_drop and costs_more
-    :held if paid.exchange == 0 => self == :extras and costs_more
-    :held => self == :currency and paid.bags + paid.seats == 0
+    :dropped => self == :hidden_drop and paid.final_price > search.quoted
+    :held =>
+      (self == :extras and paid.bags + paid.seats > 0) or (self == :currency and paid.exchange != 0)
     :unknown => false
   }
 }
 
-// Each turn starts looking in another place, and goes round to the beginning if it has to.
+// A held fare with both extras and another currency shows neither as clearly.
+fn is_mixed(search: Search) -> Bool {
+  Example.extras.fits(search) and Example.currency.fits(search)
+}
+
+// Each turn starts looking in another place.
 pub fn Example.find(self, searches: [Search], turn: Size) -> Search? {
   claim if result is some(found) { searches.has(found) and @fits(found) }
   claim if result is none { not searches.any(search => @fits(search)) }
@@ -34,7 +38,18 @@ pub fn Example.find(self, searches: [Search], turn: Size) -> Search? {
     }
   }
 
+  // A mixed one is only shown if there's no other.
+  claim if result is some(found) and is_mixed(found) {
+    every search in searches { is_mixed(search) or not @fits(search) }
+  }
+
   start = searches.size * ((37 * turn + 19 * Int(self) + 5) % 101) / 101
-  if searches[start..].first_where(search => @fits(search)) is some(found) { return found }
-  searches.first_where(search => @fits(search))
+  first_from(searches, start, search => @fits(search) and not is_mixed(search))
+    else first_from(searches, start, search => @fits(search))
+}
+
+// Goes round to the beginning if it has to.
+fn first_from(searches: [Search], start: Int, is_wanted: pure fn(Search) -> Bool) -> Search? {
+  if searches[start..].first_where(is_wanted) is some(found) { return found }
+  searches.first_where(is_wanted)
 }

@@ -16,3 +16,13 @@ test "each example finds its own kind of search, wherever it starts" {
 }
 
 test "there are no examples among no searches" { expect Example.real_rise.find([], 0) is none }
+
+test "mixed searches take turns, even one whose currency takes off more than its bags add" {
+  mixed = [
+    billed(Checkout { final_price: 19_000, bags: 3500, exchange: -4500 }),
+    billed(Checkout { final_price: 22_100, seats: 1800, exchange: 300 }),
+  ]
+  example = each(Example.extras, Example.currency)
+  shown = List.filled_by(5, turn => example.find(mixed, turn))
+  expect mixed.all(search => shown.has(search))
+}
