@@ -1,5 +1,8 @@
 # Reviews
 
+The bugs that these two reviews found have been fixed, and the owner has settled their questions.
+README.md gives the answers, as rules and as limits.
+
 ## 2027-01-08, of 73020bb
 
 Two bugs were found. Everything was tried on the built page, in Chromium.
