@@ -4,7 +4,14 @@ import ./plain
 import ./rules/destinations { Destination }
 import ./rules/search { Search }
 
-pub data Fare { route: Destination, day: Int, is_known: Bool, surprises: F64, pace: F64, checks: Int = 0 }
+pub data Fare {
+  route: Destination,
+  day: Int,
+  is_known: Bool,
+  surprises: F64,
+  pace: F64,
+  checks: Int = 0,
+}
 
 fn stale(rises: F64) -> F64 { 1.0 - (1.0 - (-rises).exp()) / rises }
 
@@ -36,7 +43,13 @@ pub fn fares(
       }
 
       is_known = pool.any(it => it.checkout is not none)
-      found.push(Fare { route, day, is_known, surprises: rises / F64(dates * (to - from + 1)), pace })
+      found.push(Fare {
+        route,
+        day,
+        is_known,
+        surprises: rises / F64(dates * (to - from + 1)),
+        pace,
+      })
     }
   }
 

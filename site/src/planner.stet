@@ -42,7 +42,9 @@ pub live is_known = @known_fares > 0
 
 // The estimates leave out the unknown fares, and are none if that leaves nothing.
 pub live avoided = if_known(@plan.avoided.sum())
-pub live avoided_evenly = spread_evenly(@plan.budget).map(parts => in_surprises(parts, dashboard.dates))
+
+pub live avoided_evenly =
+  spread_evenly(@plan.budget).map(parts => in_surprises(parts, dashboard.dates))
 
 // How many fewer surprises the plan avoids than it would with no minimum. A plan with no checks is
 // the same plan either way, even if its fares are unknown.

@@ -19,8 +19,7 @@ pub view ReturnsChart(usual_end: Size) {
   live turn = [planner.required_checks].filter(budget => 0 < budget < @x_scale.end())
   live planned =
     (@budgets + @turn).sorted().map(budget => spot(budget, planner.ranking.avoided_with(budget)))
-  live evenly =
-    @budgets.filter_map(budget => spot(budget, try planner.spread_evenly(budget)))
+  live evenly = @budgets.filter_map(budget => spot(budget, try planner.spread_evenly(budget)))
   live chosen = spot(@spent, planner.plan.avoided.sum())
   live ceiling = @y_scale.place(planner.surprises_today)
   live gain = planner.ranking.avoided_with(@spent + another) - planner.plan.avoided.sum()
