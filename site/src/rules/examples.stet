@@ -44,8 +44,9 @@ pub fn Example.find(self, searches: [Search], turn: Size) -> Search? {
   }
 
   start = searches.size * ((37 * turn + 19 * Int(self) + 5) % 101) / 101
-  first_from(searches, start, search => @fits(search) and not is_mixed(search))
-    else first_from(searches, start, search => @fits(search))
+  nearest = try first_from(searches, start, search => @fits(search))
+  if not is_mixed(nearest) { return nearest }
+  first_from(searches, start, search => @fits(search) and not is_mixed(search)) else nearest
 }
 
 // Goes round to the beginning if it has to.
