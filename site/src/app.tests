@@ -1,4 +1,5 @@
 import test_tabs { BrowserTab, css, open_tab }
+import ./page_helpers { plan_figures }
 import ./plain
 import ./rules/invent { invent }
 
@@ -41,7 +42,7 @@ test "inventing new searches changes the figures" {
 test "the bar at the top gives the plan's figures" {
   tab = open_tab("/")
   tab.type("Price checks a day", "250")
-  avoided = tab.texts(css(".budget-row .figure"))[0]
+  avoided = plan_figures(tab)[0]
   expect tab.texts(css(".focus-bar a")) == ["250 checks a day would avoid {avoided} surprises"]
 }
 

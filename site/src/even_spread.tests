@@ -1,11 +1,11 @@
 // The even spread, on logs where most fares are unknown.
 import test_tabs { BrowserTab, css, open_tab }
-import ./opener { open_log, rows_for }
+import ./page_helpers { open_log }
 import ./plain_plan { Fare }
 import ./rules/destinations { Destination }
 import ./rules/minimum { Minimum }
 import ./rules/network { DaysOut }
-import ./rules/sample_logs { log_of }
+import ./rules/sample_logs { log_of, rows_for }
 import ./rules/samples { left, moved }
 import ./rules/search { Search }
 import ./search_log { GivenSearches, SearchLog }

@@ -1,32 +1,13 @@
 import test_tabs { BrowserTab, becomes_true, css, open_tab, wait }
+import ./page_helpers { choose_file, open_log, plan_figures, schedule_lines, text_of }
 import ./plain
 import ./plain_plan
-import ./rules/destinations { Destination }
 import ./rules/invent { invent }
 import ./rules/sample_logs {
-  date_after, header, left_out_rows, log_of, rows_for_routes, small_rows,
+  date_after, header, left_out_rows, log_of, rows_for, rows_for_routes, small_rows,
 }
-import ./rules/search { Search }
 
 with test_tabs
-
-fn choose(tab: BrowserTab, name: Str, contents: [u8]) {
-  tab.add_file(name, "text/csv", contents)
-  tab.type(css("input[type=file]"), name)
-}
-
-pub fn open_log(tab: BrowserTab, contents: [u8], name: Str = "log.csv") {
-  choose(tab, name, contents)
-  expect becomes_true(10s, () => tab.count(css(".reading")) == 0)
-}
-
-fn text_of(tab: BrowserTab, selector: Str) -> Text { tab.texts(css(selector)).join("") }
-
-pub fn schedule_lines(tab: BrowserTab) -> List<Text> {
-  tab.click("Download CSV")
-  file = tab.downloads().last() else panic("nothing was downloaded")
-  file.text().lines()[1..].map(line => copy line)
-}
 
 fn expect_small_log(tab: BrowserTab) {
   expect text_of(tab, ".focus-bar p") == "All routes, any day"
@@ -38,7 +19,7 @@ fn expect_small_log(tab: BrowserTab) {
     "2 of 4 checkouts",
     "of 6 searches never reached checkout",
   ]
-  expect tab.texts(css(".budget-row .figure")) == ["0.2", "0.2", "3"]
+  expect plan_figures(tab) == ["0.2", "0.2", "3"]
   expect tab.texts(css(".budget-row .detail"))[0]
     == "of about 0.4 a day, or 55.4%. That leaves out 117 fares with no checkouts nearby."
   expect schedule_lines(tab) == ["JFK-LAX,0,0,480,2,0.155,480 960", "JFK-LAX,1,1,720,1,0.075,720"]
@@ -203,14 +184,14 @@ test "with no log open, inventing searches keeps the focus and puts a refusal aw
 
 test "whatever is asked for while a log is being read takes its place" {
   tab = open_tab("/")
-  choose(tab, "first.csv", log_of(small_rows))
+  choose_file(tab, "first.csv", log_of(small_rows))
   expect text_of(tab, ".reading") == "Reading first.csv…"
   tab.click("Invent new searches")
   wait(1s)
   expect tab.count(css(".reading, .open-file")) == 0
   expect tab.texts(css(".summary .figure")) == plain.headline_figures(invent(2))
 
-  choose(tab, "second.csv", log_of(small_rows))
+  choose_file(tab, "second.csv", log_of(small_rows))
   open_log(tab, "", name: "third.csv")
   wait(1s)
   expect text_of(tab, ".refusal b") == "third.csv wasn't opened."
@@ -220,37 +201,13 @@ test "whatever is asked for while a log is being read takes its place" {
 test "a drag that's under way when a log opens doesn't bring the old days back" {
   tab = open_tab("/")
   tab.type("Fewest days out", "5")
-  choose(tab, "log.csv", log_of(small_rows))
+  choose_file(tab, "log.csv", log_of(small_rows))
   tab.finger_down(css(".brush"), 100.0, 20.0)
   expect tab.count(css(".reading")) == 1
   wait(1s)
   tab.cancel_touch()
   expect (text_of(tab, ".open-file b"), text_of(tab, ".focus-bar p"))
     == ("log.csv", "All routes, any day")
-}
-
-fn money(cents: Int) -> Text {
-  "{if cents < 0 { "-" } else { "" }}{cents.abs() / 100}.{(cents.abs() % 100).zero_pad(2)}"
-}
-
-// Writes invented searches as a log's rows, spread over the days from `first_day` to `last_day`.
-pub fn rows_for(searches: [Search], first_day: Int, last_day: Int) -> List<Text> {
-  dates = List.filled_by(last_day - first_day + 1, i => "{date_after(first_day + i)}")
-  var rows = List<Text>()
-  for i, search in searches {
-    route = "BOS-{Destination.all[search.route].code}"
-    ending = if search.checkout is some(paid) {
-      amounts = [paid.final_price, paid.bags, paid.seats, paid.exchange].map(money).join(",")
-      "{amounts},{if paid.is_booked { "yes" } else { "no" }}"
-    } else {
-      ",,,,"
-    }
-
-    quote = "{search.days_out},{search.quote_age},{money(search.quoted)}"
-    rows.push("{dates[i % dates.size]},{route},{quote},{ending}")
-  }
-
-  rows
 }
 
 test "a log's plan is the one that a plain planner makes over its dates" {
@@ -260,7 +217,7 @@ test "a log's plan is the one that a plain planner makes over its dates" {
   tab = with_budget("150")
   open_log(tab, log_of(rows_for(searches, 1, dates)))
   fares = plain_plan.spend(plain_plan.fares(searches, [:denver, :lisbon], 0, 59, dates: dates), 150)
-  expect tab.texts(css(".budget-row .figure"))[0] == fares.sum(it => it.avoided()).to_fixed(1)
+  expect plan_figures(tab)[0] == fares.sum(it => it.avoided()).to_fixed(1)
   expect tab.texts(css(".route-checks"))
     == [fares[..60], fares[60..]].map(on_route => "{on_route.sum(it => it.checks)}")
 }
@@ -274,7 +231,7 @@ test "the invented searches, logged three times over, give the same plan" {
     == "335,970 rows used, 0 out of range and 0 unreadable. Figures “a day” are over 84 dates."
   expect tab.texts(css(".route"))[0] == "BOS-DCA"
   expect tab.texts(css(".summary .figure")) == ["9.5%", "4.2%", "86.3%", "194,355"]
-  expect tab.texts(css(".budget-row .figure")) == ["112.6", "74.1", "600"]
+  expect plan_figures(tab) == ["112.6", "74.1", "600"]
   expect tab.texts(css(".budget-row .detail"))[0] == "of about 160.4 a day, or 70.2%"
   expect schedule_lines(tab).size == 73
 }

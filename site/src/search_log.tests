@@ -1,5 +1,6 @@
 // The page, shown searches that are written by hand. The invented ones give every fare checkouts.
 import test_tabs { BrowserTab, css, open_tab }
+import ./page_helpers { plan_figures, text_of }
 import ./rules/destinations { Destination }
 import ./rules/samples { denver, left, miami, moved }
 import ./rules/search { Checkout }
@@ -87,7 +88,7 @@ test "with no checkouts to go on, the plan doesn't say that there's nothing to a
     with SearchLog = sparse() {
   tab = open_tab("/")
   tab.click("London")
-  expect tab.texts(css(".budget-row .figure")) == ["unknown", "unknown", "0"]
+  expect plan_figures(tab) == ["unknown", "unknown", "0"]
   expect tab.texts(css(".budget-row .detail"))[0] == "Nobody reached checkout here"
   expect tab.texts(css(".returns .finding"))
     == ["Nobody reached checkout here, so what checks would avoid is unknown."]
@@ -97,12 +98,12 @@ test "with no checkouts to go on, the plan doesn't say that there's nothing to a
   // Miami's one checkout is evidence for the day after it, but not for the day after that.
   tab.click("Miami")
   tab.type("Fewest days out", "11")
-  expect tab.texts(css(".budget-row .figure")) == ["0.0", "0.0", "0"]
+  expect plan_figures(tab) == ["0.0", "0.0", "0"]
   expect tab.texts(css(".returns .finding"))
     == ["No rises were seen here, but what checks would avoid is unknown for 97 fares."]
   expect tab.count(css(".returns path, .returns circle")) == 6
   tab.type("Fewest days out", "12")
-  expect tab.texts(css(".budget-row .figure")) == ["unknown", "unknown", "0"]
+  expect plan_figures(tab) == ["unknown", "unknown", "0"]
 }
 
 test "the bar and the replay give no estimate where the plan has none" with SearchLog = sparse() {
@@ -152,7 +153,7 @@ test "the page estimates only what it has checkouts for, and says what that leav
     known_days = max(min(last, 11) - max(first, 9) + 1, 0)
     known = known_days * routes.count(route => route is :miami | :denver)
     unknown = routes.size * (last - first + 1) - known
-    page = tab.texts(css("body")).join("")
+    page = text_of(tab, "body")
     expect has_estimate(page) == (known > 0)
     expect page.contains("nothing to avoid") == (unknown == 0 and not routes.has(:denver))
     expect page.contains("leaves out") == (known > 0 and unknown > 0)

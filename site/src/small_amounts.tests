@@ -1,7 +1,7 @@
 // An amount that's small is never shown as none, nor a share that's nearly all as the whole.
 import test_tabs { css, open_tab }
-import ./opener { open_log }
-import ./rules/sample_logs { checkouts, date_after, log_of, route_code }
+import ./page_helpers { open_log, plan_figures }
+import ./rules/sample_logs { checkout_rows, date_after, log_of, route_code }
 
 with test_tabs
 
@@ -13,7 +13,7 @@ fn for_every_fare(rows: fn(Str, Int) -> List<Text>) -> List<Text> {
 test "a plan that avoids a sliver of the surprises doesn't say that it avoids none" {
   tab = open_tab("/")
   open_log(tab, log_of(for_every_fare((route, day) => {
-    checkouts(1, "230", day, route: route) + checkouts(4, "200", day, route: route)
+    checkout_rows(1, "230", day, route: route) + checkout_rows(4, "200", day, route: route)
   })))
 
   plan = css(".budget-row .outcome:first-of-type dd")
@@ -25,8 +25,8 @@ test "a plan that avoids a sliver of the surprises doesn't say that it avoids no
 
 test "one rise of 40 cents in 2,501 checkouts shows everywhere" {
   tab = open_tab("/")
-  held = checkouts(2500, "200", 0)
-  open_log(tab, log_of(checkouts(1, "200.40", 0) + held))
+  held = checkout_rows(2500, "200", 0)
+  open_log(tab, log_of(checkout_rows(1, "200.40", 0) + held))
   expect tab.texts(css(".summary .figure")) == ["< 0.1%", "0.0%", "> 99.9%", "0"]
   expect tab.texts(css(".summary .detail"))[0] == "1 checkout, up less than $1 on average"
   expect tab.texts(css(".route-share, .hot-spots b")) == ["< 0.1%", "< 0.1%"]
@@ -39,13 +39,13 @@ test "one rise of 40 cents in 2,501 checkouts shows everywhere" {
 
 test "one check that's spread over 3,000 fares still avoids something" {
   // The only rise in four weeks has its first three days to itself.
-  rise = checkouts(1, "230", 0, route: route_code(0))
-  held = for_every_fare((route, day) => checkouts(1, "200", day, route: route))[3..]
+  rise = checkout_rows(1, "230", 0, route: route_code(0))
+  held = for_every_fare((route, day) => checkout_rows(1, "200", day, route: route))[3..]
   other_dates = List.filled_by(28, i => "{date_after(i)},{route_code(0)},0,600,200,,,,,")
   tab = open_tab("/")
   open_log(tab, log_of(rise + held + other_dates))
   tab.type("Price checks a day", "1")
-  expect tab.texts(css(".budget-row .figure")) == ["< 0.1", "< 0.1", "1"]
+  expect plan_figures(tab) == ["< 0.1", "< 0.1", "1"]
 }
 
 // This reads the whole page, so it also covers any place that gives a share or an average in

@@ -1,7 +1,7 @@
 import ./log { BadRow }
 import ./log_row { Column }
 import ./sample_logs {
-  date_after, header, left_out_rows, log_of, route_code, rows_for_routes, small_rows,
+  date_after, header, left_out_rows, log_of, money, route_code, rows_for_routes, small_rows,
 }
 import ./search { Cents, Checkout, Search, SignedCents }
 
@@ -90,8 +90,6 @@ data Meant {
   is_quoted: Bool,
   has_blank_line: Bool,
 }
-
-fn money(cents: Int) -> Text { F64.from_decimal(cents, -2).to_fixed(2) }
 
 fn Meant.cells(self) -> List<Text> {
   [

@@ -1,5 +1,7 @@
 // Search logs for tests.
 import time
+import ./destinations { Destination }
+import ./search { Search }
 
 pub const header =
   "search_date,route,days_out,quote_age_minutes,quoted,final_price,bags,seats,exchange,booked"
@@ -40,6 +42,29 @@ pub fn rows_for_routes(count: Size) -> List<Text> {
 }
 
 // This many checkouts at one final price, for a quote of $200 that was ten hours old.
-pub fn checkouts(count: Size, price: Str, day: Int, route: Str = "JFK-LAX") -> List<Text> {
+pub fn checkout_rows(count: Size, price: Str, day: Int, route: Str = "JFK-LAX") -> List<Text> {
   List<Text>.filled(count, "2027-01-04,{route},{day},600,200,{price},,,,no")
+}
+
+// An amount as a log has it.
+pub fn money(cents: Int) -> Text { F64.from_decimal(cents, -2).to_fixed(2) }
+
+// Writes invented searches as a log's rows, spread over the days from `first_day` to `last_day`.
+pub fn rows_for(searches: [Search], first_day: Int, last_day: Int) -> List<Text> {
+  dates = List.filled_by(last_day - first_day + 1, i => "{date_after(first_day + i)}")
+  var rows = List<Text>()
+  for i, search in searches {
+    route = "BOS-{Destination.all[search.route].code}"
+    ending = if search.checkout is some(paid) {
+      amounts = [paid.final_price, paid.bags, paid.seats, paid.exchange].map(money).join(",")
+      "{amounts},{if paid.is_booked { "yes" } else { "no" }}"
+    } else {
+      ",,,,"
+    }
+
+    quote = "{search.days_out},{search.quote_age},{money(search.quoted)}"
+    rows.push("{dates[i % dates.size]},{route},{quote},{ending}")
+  }
+
+  rows
 }

@@ -1,4 +1,5 @@
 import test_tabs { BrowserTab, css, open_tab, role, wait }
+import ../page_helpers { text_of }
 import ../plain
 import ../rules/invent { invent }
 
@@ -19,7 +20,7 @@ fn sweep(tab: BrowserTab, from: Int, to: Int) {
   tab.pointer_up()
 }
 
-fn title(tab: BrowserTab) -> Text { tab.texts(css(".focus-bar p")).join("") }
+fn title(tab: BrowserTab) -> Text { text_of(tab, ".focus-bar p") }
 
 test "brushing reshapes the figures while the pointer is still down" {
   tab = open_tab("/")

@@ -1,5 +1,5 @@
 import test_tabs { BrowserTab, css, open_tab }
-import ../opener { open_log, schedule_lines }
+import ../page_helpers { open_log, plan_figures, schedule_lines }
 import ../plain_plan
 import ../rules/destinations { Destination }
 import ../rules/invent { invent }
@@ -8,8 +8,6 @@ import ../rules/sample_logs { log_of, rows_for_routes, small_rows }
 with test_tabs
 
 const field = "Refresh last-minute fares at least every"
-
-fn figures(tab: BrowserTab) -> List<Text> { tab.texts(css(".budget-row .figure")) }
 
 fn expect_cost(tab: BrowserTab, amount: Str) {
   expect tab.texts(css(".cost")) == ["The minimum costs {amount} a day in surprises avoided."]
@@ -38,7 +36,7 @@ test "a minimum of 4 hours reaches Lisbon, and can be taken back" {
   tab = open_tab("/")
   before = schedule_lines(tab)
   tab.type(field, "4 hours")
-  expect figures(tab) == ["111.3", "74.1", "600"]
+  expect plan_figures(tab) == ["111.3", "74.1", "600"]
   expect_cost(tab, "1.3")
   expect tab.has_text(css(".budget-row"), "of about 160.4 a day")
   expect tab.texts(css(".focus-bar a")) == ["600 checks a day would avoid 111.3 surprises"]
@@ -47,7 +45,7 @@ test "a minimum of 4 hours reaches Lisbon, and can be taken back" {
   expect tip(tab, 0, 0) == "New York, 0 days out: every 1 h 51 min, which takes 12 checks a day"
 
   tab.type(field, "No minimum")
-  expect figures(tab) == ["112.6", "74.1", "600"]
+  expect plan_figures(tab) == ["112.6", "74.1", "600"]
   expect tab.count(css(".cost")) == 0
   expect before.size == 73 and schedule_lines(tab) == before
 }
@@ -65,7 +63,7 @@ test "a small budget meets the minimum first" {
   tab.click("Seattle")
   tab.type("Price checks a day", "20")
   tab.type(field, "4 hours")
-  expect figures(tab)[0] == "1.0"
+  expect plan_figures(tab)[0] == "1.0"
   expect_cost(tab, "0.2")
   expect schedule_lines(tab) == [
     "BOS-SEA,0,2,240,15,0.659,240 480 720 960 1200",
@@ -80,7 +78,7 @@ test "a focus with no last-minute fares is planned as before" {
   tab.type("Fewest days out", "3")
   before = schedule_lines(tab)
   tab.type(field, "1 hour")
-  expect figures(tab)[0] == "78.8"
+  expect plan_figures(tab)[0] == "78.8"
   expect_no_cost(tab)
   expect before.size == 84 and schedule_lines(tab) == before
 }
@@ -92,13 +90,13 @@ test "another minimum puts the replay away, and new searches keep the choice" {
   expect tab.has_text(css(".verdict"), "The estimate was 111.3.")
   tab.type(field, "2 hours")
   expect tab.texts(css(".replay .count"))[1] == "?"
-  expect figures(tab)[0] == "104.5"
+  expect plan_figures(tab)[0] == "104.5"
   expect_cost(tab, "8.1")
 
   tab.type(field, "4 hours")
   tab.click("Invent new searches")
   expect tab.value(field) == "four_hours"
-  expect figures(tab)[0] == "116.8"
+  expect plan_figures(tab)[0] == "116.8"
   expect_cost(tab, "1.0")
 }
 
@@ -107,7 +105,7 @@ test "a log keeps the choice, and its fare with no rise nearby gets the minimum"
   tab.type(field, "8 hours")
   open_log(tab, log_of(small_rows))
   tab.click("JFK-LAX")
-  expect figures(tab)[2] == "48"
+  expect plan_figures(tab)[2] == "48"
   expect_no_cost(tab)
   expect tip(tab, 1, 2) == "JFK-LAX, 2 days out: every 8 h, which takes 2 checks a day"
 
@@ -122,12 +120,12 @@ test "fares with no checkouts nearby get the minimum, at a cost that's unknown" 
   open_log(tab, log_of(small_rows))
   tab.type(field, "8 hours")
   tab.click("ATL-ORD")
-  expect figures(tab) == ["unknown", "unknown", "6"]
+  expect plan_figures(tab) == ["unknown", "unknown", "6"]
   expect tab.texts(css(".cost"))
     == ["What the minimum costs is unknown, since nobody reached checkout here."]
 
   tab.type("Fewest days out", "3")
-  expect figures(tab) == ["unknown", "unknown", "0"]
+  expect plan_figures(tab) == ["unknown", "unknown", "0"]
   expect_no_cost(tab)
 }
 
@@ -154,7 +152,7 @@ test "a budget that can't cover the minimum is kept to, and the page says so" {
   tab.type(field, "1 hour")
   for (budget, wait) in [(600, "1 h 9 min"), (689, "1 h 3 min"), (29, "24 h"), (0, "24 h")] {
     tab.type("Price checks a day", "{budget}")
-    expect figures(tab)[2] == "{budget}"
+    expect plan_figures(tab)[2] == "{budget}"
     expect tab.texts(css(".shortfall")) == [
       "This budget can't meet the minimum, which takes 690 checks a day. It all goes to last-minute fares, and some wait {wait} between refreshes.",
     ]
@@ -193,7 +191,7 @@ test "the page's findings stay true when checks go to fares with no rises" {
   tab.type("Fewest days out", "2")
   tab.type("Most days out", "2")
   tab.click("JFK-LAX")
-  expect figures(tab) == ["0.0", "0.0", "2"]
+  expect plan_figures(tab) == ["0.0", "0.0", "2"]
   expect tab.texts(finding) == ["No rises were seen here, so there's nothing to avoid."]
 
   // Two fares have a rise, and each round has 148 more checks to make after theirs.
@@ -215,11 +213,11 @@ test "every minimum gives the plain planner's plan, and leaves the rest of the p
   tab.type("Most days out", "20")
   tab.type("Price checks a day", "64")
   searches_part = css(".summary, .stale-map, .curves, .receipt, .method, .focus-bar p")
-  (about_searches, evenly) = (tab.texts(searches_part), figures(tab)[1])
+  (about_searches, evenly) = (tab.texts(searches_part), plan_figures(tab)[1])
   for hours in [12, 8, 6, 4, 2, 1] {
     tab.type(field, hours.with_noun("hour", "hours"))
     planned = plain_plan.spend_with_minimum(fares, 64, hours)
-    expect figures(tab) == [planned.sum(it => it.avoided()).to_fixed(1), evenly, "64"]
+    expect plan_figures(tab) == [planned.sum(it => it.avoided()).to_fixed(1), evenly, "64"]
     expect tab.texts(css(".route-checks")) == Destination.all.map(route => {
       "{planned.filter(it => it.route == route).sum(it => it.checks)}"
     })
@@ -249,7 +247,7 @@ test "the choice follows the budget in the Tab order, and takes the arrow keys" 
   expect tab.is_focused(field)
   for _ in 0..4 { tab.press("down") }
   expect tab.value(field) == "four_hours"
-  expect figures(tab)[0] == "111.3"
+  expect plan_figures(tab)[0] == "111.3"
 }
 
 test "the choice and its longest note fit any screen" {

@@ -1,14 +1,12 @@
 import test_tabs { BrowserTab, css, open_tab }
-import ../opener { open_log }
+import ../page_helpers { open_log, plan_figures }
 import ../plain
 import ../plain_plan
 import ../rules/invent { invent }
 import ../rules/destinations { Destination }
-import ../rules/sample_logs { checkouts, log_of }
+import ../rules/sample_logs { checkout_rows, log_of }
 
 with test_tabs
-
-fn figures(tab: BrowserTab) -> List<Text> { tab.texts(css(".budget-row .figure")) }
 
 fn checks_by_route(tab: BrowserTab) -> List<Int> {
   tab.texts(css(".route-checks"))
@@ -19,7 +17,8 @@ test "the plan is the one that a plain planner makes" {
   tab = open_tab("/")
   fares = plain_plan.spend(plain_plan.fares(invent(1), Destination.all, 0, 59), 600)
   (avoided, today) = (fares.sum(it => it.avoided()), fares.sum(it => it.surprises))
-  expect figures(tab) == [avoided.to_fixed(1), fares.sum(it => it.avoided_by(1)).to_fixed(1), "600"]
+  expect plan_figures(tab)
+    == [avoided.to_fixed(1), fares.sum(it => it.avoided_by(1)).to_fixed(1), "600"]
   expect tab.is_visible(
     "of about {today.to_fixed(1)} a day, or {(100.0 * avoided / today).to_fixed(1)}%"
   )
@@ -48,7 +47,7 @@ test "a budget that's more than is useful isn't all spent" {
   tab = open_tab("/")
   tab.click("New York")
   tab.type("Most days out", "1")
-  expect figures(tab)[2] == "46"
+  expect plan_figures(tab)[2] == "46"
   expect tab.has_text(css(".budget-row"), "of 600. No fare is checked more than hourly")
   expect tab.is_visible("Every fare here with rises is already refreshed hourly.")
 }
@@ -70,7 +69,7 @@ test "a fraction of a check isn't spent, and nor is a budget that can't be read"
   expect tab.is_visible("Checks are whole, so that's 12.")
   for mistake in ["-5", "", "plenty"] {
     tab.type("Price checks a day", mistake)
-    expect figures(tab) == ["0.0", "0.0", "0"]
+    expect plan_figures(tab) == ["0.0", "0.0", "0"]
     expect tab.is_visible("Type a number from 0 to a billion, such as 600.")
   }
 }
@@ -99,7 +98,7 @@ test "a fare with no rises nearby gets no checks" {
   tab.click(quiet.route.city)
   tab.type("Fewest days out", "{quiet.day}")
   tab.type("Most days out", "{quiet.day}")
-  expect figures(tab) == ["0.0", "0.0", "0"]
+  expect plan_figures(tab) == ["0.0", "0.0", "0"]
   expect tab.is_visible("No rises were seen here, so there's nothing to avoid.")
 }
 
@@ -109,7 +108,7 @@ test "a fare with no rises of its own gets checks for the rises around it" {
   tab.click("Denver")
   tab.type("Fewest days out", "32")
   tab.type("Most days out", "32")
-  expect (figures(tab)[0], figures(tab)[2]) == ("0.2", "23")
+  expect (plan_figures(tab)[0], plan_figures(tab)[2]) == ("0.2", "23")
 }
 
 test "an even spread is over the fares in focus" {
@@ -119,34 +118,37 @@ test "an even spread is over the fares in focus" {
 
   // Sixty fares get two checks each, and half of them get a third.
   fares = plain_plan.fares(invent(1), [:london], 0, 59)
-  expect figures(tab)[1] == fares.sum(it => (it.avoided_by(2) + it.avoided_by(3)) / 2.0).to_fixed(1)
+  expect plan_figures(tab)[1]
+    == fares.sum(it => (it.avoided_by(2) + it.avoided_by(3)) / 2.0).to_fixed(1)
 }
 
 // With their neighbors, these make 8 of the route's 60 fares known.
 fn one_busy_week() -> List<Text> {
-  [0, 1, 2, 3, 4, 5, 6].flat_map(day => checkouts(20, "230", day) + checkouts(80, "200", day))
+  [0, 1, 2, 3, 4, 5, 6].flat_map(
+    day => checkout_rows(20, "230", day) + checkout_rows(80, "200", day)
+  )
 }
 
 test "an even spread leaves out the unknown fares, and says so" {
   tab = open_tab("/")
   details = css(".budget-row .detail")
-  expect figures(tab) == ["112.6", "74.1", "600"]
+  expect plan_figures(tab) == ["112.6", "74.1", "600"]
   expect tab.texts(details)[1] == "avoided a day with the same budget"
 
   open_log(tab, log_of(one_busy_week()))
   tab.type("Price checks a day", "8")
-  expect figures(tab) == ["65.0", "64.7", "8"]
+  expect plan_figures(tab) == ["65.0", "64.7", "8"]
   expect tab.texts(details)[0].ends_with("That leaves out 52 fares with no checkouts nearby.")
   expect tab.texts(details)[1]
     == "avoided a day with the same budget, spread over 8 fares with checkouts nearby"
 
   tab.type("Most days out", "7")
-  expect figures(tab) == ["65.0", "64.7", "8"]
+  expect plan_figures(tab) == ["65.0", "64.7", "8"]
   expect tab.texts(details)[1] == "avoided a day with the same budget"
 
   tab.type("Most days out", "30")
   tab.type("Fewest days out", "20")
-  expect figures(tab) == ["unknown", "unknown", "0"]
+  expect plan_figures(tab) == ["unknown", "unknown", "0"]
   expect tab.texts(details)[1] == "avoided a day with the same budget"
 }
 
@@ -155,7 +157,7 @@ test "a route with no checkouts takes a minimum from the plan, and nothing from 
   open_log(tab, log_of(one_busy_week() + ["2027-01-04,ATL-ORD,0,600,200,,,,,"]))
   tab.type("Price checks a day", "8")
   tab.type("Refresh last-minute fares at least every", "12 hours")
-  expect figures(tab) == ["46.2", "64.7", "8"]
+  expect plan_figures(tab) == ["46.2", "64.7", "8"]
   expect tab.is_visible("The minimum costs 18.8 a day in surprises avoided.")
   expect tab.texts(css(".budget-row .detail"))[1].contains("over 8 fares")
 }

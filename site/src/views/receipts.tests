@@ -1,5 +1,5 @@
 import test_tabs { BrowserTab, css, open_tab }
-import ../opener { open_log }
+import ../page_helpers { open_log }
 import ../rules/invent { invent }
 import ../rules/sample_logs { log_of }
 

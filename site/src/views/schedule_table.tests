@@ -1,4 +1,5 @@
 import test_tabs { BrowserTab, css, open_tab }
+import ../page_helpers { download, plan_figures, schedule_lines }
 import ../plain_plan
 import ../rules/invent { invent }
 import ../rules/destinations { Destination }
@@ -29,9 +30,8 @@ test "the schedule starts with the fare that's refreshed most often" {
 test "following the downloaded intervals for a day uses the budget exactly" {
   tab = open_tab("/")
   tab.type("Price checks a day", "777")
-  tab.click("Download CSV")
   var made = 0
-  for line in tab.downloads()[0].text().lines()[1..] {
+  for line in schedule_lines(tab) {
     numbers = line.split(',').list()[1..4].map(cell => cell.to_int() else panic("not a number"))
     var minute = numbers[2]
     while minute < 24 * 60 {
@@ -62,13 +62,6 @@ test "a late page of a long schedule doesn't leave a short one blank" {
   tab.click("Next page")
   tab.type("Price checks a day", "1")
   expect tab.texts(css(".schedule tbody td"))[..4] == ["New York", "0 days out", "12 h", "1"]
-}
-
-fn download(tab: BrowserTab) -> List<Text> {
-  tab.click("Download CSV")
-  (tab.downloads().last() else panic("nothing was downloaded")).text()
-    .lines()
-    .map(line => copy line)
 }
 
 fn focus_on_fare(tab: BrowserTab, city: Str, day: Int) {
@@ -106,7 +99,7 @@ test "the download for the first screen lists 600 checks" {
   expect (file[1..].size, listed_checks(file)) == (73, 600)
   expect file[1]
     == "BOS-LGA,0,1,103,26,11.771,103 206 309 412 515 618 721 824 927 1030 1133 1236 1339"
-  expect tab.texts(css(".budget-row .figure"))[0] == "112.6"
+  expect plan_figures(tab)[0] == "112.6"
   expect tab.has_text(css(".schedule hgroup"), "The download lists the time of every check.")
   expect tab.count(css(".schedule thead th")) == 5
 }
@@ -115,7 +108,7 @@ test "the download lists exactly the checks that the page says are used" {
   tab = open_tab("/")
   for (budget, used) in [("2.99", 2), ("3,000", 3000), ("1,000,000,000", 13_501)] {
     tab.type("Price checks a day", budget)
-    expect tab.texts(css(".budget-row .figure"))[2] == used.with_commas()
+    expect plan_figures(tab)[2] == used.with_commas()
     expect listed_checks(download(tab)) == used
   }
 }
@@ -124,15 +117,15 @@ test "the download lists no check for a fraction of the budget" {
   tab = open_tab("/")
   focus_on_fare(tab, "New York", 0)
   tab.type("Price checks a day", "6.9")
-  expect download(tab)[1..] == ["BOS-LGA,0,0,206,6,5.483,206 412 618 824 1030 1236"]
+  expect schedule_lines(tab) == ["BOS-LGA,0,0,206,6,5.483,206 412 618 824 1030 1236"]
 }
 
 test "the download never lists the reload, whether or not the interval divides the day" {
   tab = open_tab("/")
   focus_on_fare(tab, "Seattle", 59)
-  expect download(tab)[1..].map(listed_times) == [List.filled_by(23, i => 60 + 60 * i)]
+  expect schedule_lines(tab).map(listed_times) == [List.filled_by(23, i => 60 + 60 * i)]
   tab.type("Price checks a day", "22")
-  expect download(tab)[1..].map(listed_times) == [List.filled_by(22, i => 63 + 63 * i)]
+  expect schedule_lines(tab).map(listed_times) == [List.filled_by(22, i => 63 + 63 * i)]
 }
 
 test "a gain that's too small to round to a hundredth isn't shown as none" {
@@ -140,7 +133,7 @@ test "a gain that's too small to round to a hundredth isn't shown as none" {
   focus_on_fare(tab, "Seattle", 59)
   tab.type("Price checks a day", "1")
   expect tab.texts(css(".schedule tbody td")) == ["Seattle", "59 days out", "12 h", "1", "< 0.01"]
-  expect download(tab)[1..] == ["BOS-SEA,59,59,720,1,0.004,720"]
+  expect schedule_lines(tab) == ["BOS-SEA,59,59,720,1,0.004,720"]
   tab.type("Price checks a day", "6")
   expect tab.texts(css(".schedule tbody td")).last() == "0.01"
 }

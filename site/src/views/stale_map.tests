@@ -1,5 +1,5 @@
 import test_tabs { BrowserTab, css, open_tab, role }
-import ../opener { open_log }
+import ../page_helpers { open_log }
 import ../plain
 import ../rules/destinations { Destination }
 import ../rules/invent { invent }
