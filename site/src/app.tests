@@ -1,5 +1,5 @@
 import test_tabs { BrowserTab, css, open_tab }
-import ./page_helpers { plan_figures }
+import ./page_helpers { focus_on_days, plan_figures }
 import ./plain
 import ./rules/invent { invent }
 
@@ -82,7 +82,7 @@ test "no control is under the bar when Shift+Tab reaches it" {
   // This focus has the longest title, which makes the bar taller on a phone.
   tab.click("Washington")
   tab.click("Reykjavík")
-  tab.type("Fewest days out", "10")
+  focus_on_days(tab, 10, 59)
   tab.focus("Show other searches")
   while not tab.is_focused("Invent new searches") {
     expect not is_focus_under_the_bar(tab)

@@ -1,6 +1,6 @@
 // The even spread, on logs where most fares are unknown.
 import test_tabs { BrowserTab, css, open_tab }
-import ./page_helpers { open_log }
+import ./page_helpers { focus_on_days, minimum_field, open_log, returns_area }
 import ./plain_plan { Fare }
 import ./rules/destinations { Destination }
 import ./rules/minimum { Minimum }
@@ -41,7 +41,7 @@ fn expect_even_spread(tab: BrowserTab, fares: [Fare], budget: Int) {
   known = fares.count(it => it.is_known)
   expect words.contains("over {known} fare") == (known < fares.size)
 
-  // The plot is 386 units wide and 256 high.
+  // The plot is 386 units wide.
   widest = numbers(tab.texts(css(".returns .x-tick"))).max() else panic("no axis")
   highest = numbers(tab.texts(css(".returns .y-tick"))).max() else panic("no axis")
   path = tab.attribute(css(".returns .evenly"), "d") else panic("no line")
@@ -49,7 +49,7 @@ fn expect_even_spread(tab: BrowserTab, fares: [Fare], budget: Int) {
     [x, y] = numbers(point.split(' ').list().map(it => copy it)) else panic("not a point")
     checks = ((x - 40.0) / 386.0 * widest).round().to_int_clamped(0, 1_000_000)
     wanted = plain_plan.avoided_evenly(fares, checks) else panic("some fare is known")
-    expect y.is_near(264.0 - 256.0 * wanted / highest, 0.1)
+    expect y.is_near(returns_area.y_of(wanted, highest), 0.1)
   }
 }
 
@@ -62,7 +62,7 @@ test "the even spread is over the known fares, whatever searches with no checkou
 ) with SearchLog = GivenSearches { all: [] } {
   tab = open_tab("/")
   tab.type("Price checks a day", "{budget}")
-  tab.type("Refresh last-minute fares at least every", minimum.label)
+  tab.type(minimum_field, minimum.label)
 
   checked_out = [busy.0, busy.1, busy.2].flat_map(fare => fare.searches())
   unknown = [added.0, added.1].map(route => left(route: route.route(), days_out: added.2))
@@ -75,8 +75,7 @@ test "the even spread is over the known fares, whatever searches with no checkou
     whole_network.add(tab.texts(css(".budget-row .held dd")).join(" "))
 
     tab.click("BOS-{busy.0.route.code}")
-    tab.type("Most days out", "{last}")
-    tab.type("Fewest days out", "{first}")
+    focus_on_days(tab, first, last)
     fares = plain_plan.fares(searches, [busy.0.route], first, last, dates: 2)
     expect_even_spread(tab, fares, budget)
   }

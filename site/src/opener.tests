@@ -1,5 +1,7 @@
 import test_tabs { BrowserTab, becomes_true, css, open_tab, wait }
-import ./page_helpers { choose_file, open_log, plan_figures, schedule_lines, text_of }
+import ./page_helpers {
+  choose_file, focus_on_days, open_log, plan_figures, schedule_lines, text_of,
+}
 import ./plain
 import ./plain_plan
 import ./rules/invent { invent }
@@ -34,7 +36,7 @@ fn with_budget(budget: Str) -> BrowserTab {
 test "opening a log clears the focus and keeps the budget" {
   tab = with_budget("3")
   tab.click("Seattle")
-  tab.type("Fewest days out", "5")
+  focus_on_days(tab, 5, 59)
   open_log(tab, log_of(small_rows), name: "small.csv")
   expect (tab.value("Price checks a day"), tab.value("Fewest days out")) == ("3", "0")
   expect text_of(tab, ".open-file b") == "small.csv"
@@ -146,8 +148,7 @@ test "one rise in 400 dates is a gain that's small, but not none" {
     "{date_after(i)},JFK-LAX,50,600,200,{if i == 0 { 230 } else { 200 }},,,,no"
   })))
 
-  tab.type("Fewest days out", "50")
-  tab.type("Most days out", "50")
+  focus_on_days(tab, 50, 50)
   expect tab.texts(css(".schedule tbody td")) == ["JFK-LAX", "50 days out", "12 h", "1", "< 0.01"]
   expect schedule_lines(tab) == ["JFK-LAX,50,50,720,1,0.000139,720"]
 
@@ -200,7 +201,7 @@ test "whatever is asked for while a log is being read takes its place" {
 
 test "a drag that's under way when a log opens doesn't bring the old days back" {
   tab = open_tab("/")
-  tab.type("Fewest days out", "5")
+  focus_on_days(tab, 5, 59)
   choose_file(tab, "log.csv", log_of(small_rows))
   tab.finger_down(css(".brush"), 100.0, 20.0)
   expect tab.count(css(".reading")) == 1

@@ -1,8 +1,8 @@
 // The page, shown searches that are written by hand. The invented ones give every fare checkouts.
 import test_tabs { BrowserTab, css, open_tab }
-import ./page_helpers { plan_figures, text_of }
+import ./page_helpers { focus_on_days, plan_figures, shade_and_tip, text_of }
 import ./rules/destinations { Destination }
-import ./rules/samples { denver, left, miami, moved }
+import ./rules/samples { denver, left, london, miami, moved }
 import ./rules/search { Checkout }
 
 pub data GivenSearches { all: List<Search> }
@@ -24,22 +24,16 @@ fn sparse() -> GivenSearches {
 
 with test_tabs
 
-// A cell's shade and its tip.
-fn cell(tab: BrowserTab, map: Str, route: Destination, day: Int) -> (Text?, Text?) {
-  target = css("{map} .fare-grid i:nth-child({Int(route) * 60 + day + 1})")
-  (tab.attribute(target, "data-shade"), tab.attribute(target, "data-tip"))
-}
-
 test "a cell with no checkouts is unknown, and not one where the fare held"
     with SearchLog = sparse() {
   tab = open_tab("/")
-  expect cell(tab, ".stale-map", :london, 10)
+  expect shade_and_tip(tab, ".stale-map", london, 10)
     == (none, "London, 9–11 days out: no checkouts, so unknown")
-  expect cell(tab, ".stale-map", :miami, 10)
+  expect shade_and_tip(tab, ".stale-map", miami, 10)
     == ("0", "Miami, 9–11 days out: 0 of 1 checkout met a rise")
-  expect cell(tab, ".stale-map", :denver, 11)
+  expect shade_and_tip(tab, ".stale-map", denver, 11)
     == ("4", "Denver, 10–12 days out: 1 of 4 checkouts met a rise")
-  expect cell(tab, ".stale-map", :denver, 12)
+  expect shade_and_tip(tab, ".stale-map", denver, 12)
     == (none, "Denver, 11–13 days out: no checkouts, so unknown")
   expect tab.count(css(".stale-map .fare-grid [data-shade]")) == 6
   expect tab.texts(css(".route-share"))
@@ -68,7 +62,8 @@ test "only the fare that rose gets checks, though it dropped by more" with Searc
   tab.type("Price checks a day", "1,000,000,000")
   expect tab.texts(css(".route-checks")) == ["0", "0", "0", "0", "0", "69", "0", "0", "0", "0"]
   expect tab.texts(css(".schedule tbody td")) == ["Denver", "9–11 days out", "1 h", "69", "0.03"]
-  expect cell(tab, ".plan-map", :london, 10) == ("0", "London, 10 days out: only the daily reload")
+  expect shade_and_tip(tab, ".plan-map", london, 10)
+    == ("0", "London, 10 days out: only the daily reload")
 }
 
 test "with no searches at all, every part of the page is still drawn"
@@ -97,12 +92,12 @@ test "with no checkouts to go on, the plan doesn't say that there's nothing to a
 
   // Miami's one checkout is evidence for the day after it, but not for the day after that.
   tab.click("Miami")
-  tab.type("Fewest days out", "11")
+  focus_on_days(tab, 11, 59)
   expect plan_figures(tab) == ["0.0", "0.0", "0"]
   expect tab.texts(css(".returns .finding"))
     == ["No rises were seen here, but what checks would avoid is unknown for 97 fares."]
   expect tab.count(css(".returns path, .returns circle")) == 6
-  tab.type("Fewest days out", "12")
+  focus_on_days(tab, 12, 59)
   expect plan_figures(tab) == ["unknown", "unknown", "0"]
 }
 
@@ -146,8 +141,7 @@ test "the page estimates only what it has checkouts for, and says what that leav
   tab = open_tab("/")
   for route in routes { tab.click(route.city) }
   for (first, last) in [(0, 8), (8, 9), (9, 11), (11, 12), (12, 59)] {
-    tab.type("Most days out", "{last}")
-    tab.type("Fewest days out", "{first}")
+    focus_on_days(tab, first, last)
 
     // Only Miami and Denver have checkouts, which are evidence for 9 to 11 days out.
     known_days = max(min(last, 11) - max(first, 9) + 1, 0)

@@ -1,4 +1,5 @@
 import test_tabs { BrowserTab, css, open_tab, role, wait }
+import ../page_helpers { curve_area, focus_on_days, focus_on_fare }
 import ../plain
 import ../rules/invent { invent }
 import ../rules/destinations { Destination }
@@ -6,17 +7,17 @@ import ../rules/search { Search }
 
 with test_tabs
 
-// Reads a point's height against the chart's axis, as a person would. The plot is 128 units high.
+// Reads a point's height against the chart's axis, as a person would.
 fn percent_at(tab: BrowserTab, panel: Str, point: Str) -> F64 {
   top = tab.texts(css("{panel} .y-tick")).last()?.replace("%", "").to_float() else panic("no axis")
   y = tab.attribute(css("{panel} {point}"), "cy")?.to_float() else panic("no point")
-  (136.0 - y) / 128.0 * top
+  curve_area.height_at(y) * top
 }
 
 fn open_on_chicago() -> (BrowserTab, List<Search>) {
   tab = open_tab("/")
   tab.click("Chicago")
-  tab.type("Most days out", "20")
+  focus_on_days(tab, 0, 20)
   (tab, plain.within(invent(1), [:chicago], 0, 20))
 }
 
@@ -92,9 +93,7 @@ test "the curves for all the searches stay behind those in focus" {
 
 test "where no checkout met a rise, the reaction to one is unknown" {
   tab = open_tab("/")
-  tab.click("Seattle")
-  tab.type("Fewest days out", "58")
-  tab.type("Most days out", "58")
+  focus_on_fare(tab, "Seattle", 58)
   expect plain.rises(plain.within(invent(1), [:seattle], 58, 58)) == 0
   expect tab.has_text(css(".reaction-panel .finding"), "unknown when it rose")
   expect tab.count(css(".reaction-panel circle.rose")) == 0
@@ -135,8 +134,7 @@ test "every point gives its own figures, to the mouse and to the keyboard" {
     each(([], 0, 59), ([:chicago], 3, 6), ([:seattle], 50, 51))
   tab = open_tab("/")
   for route in routes { tab.click(route.city) }
-  tab.type("Fewest days out", "{first}")
-  tab.type("Most days out", "{last}")
+  focus_on_days(tab, first, last)
   searches =
     plain.within(invent(1), if routes.is_empty() { Destination.all } else { routes }, first, last)
 

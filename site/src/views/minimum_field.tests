@@ -1,13 +1,13 @@
 import test_tabs { BrowserTab, css, open_tab }
-import ../page_helpers { open_log, plan_figures, schedule_lines }
+import ../page_helpers {
+  focus_on_days, minimum_field, open_log, plan_figures, returns_area, schedule_lines, shade_and_tip,
+}
 import ../plain_plan
 import ../rules/destinations { Destination }
 import ../rules/invent { invent }
 import ../rules/sample_logs { log_of, rows_for_routes, small_rows }
 
 with test_tabs
-
-const field = "Refresh last-minute fares at least every"
 
 fn expect_cost(tab: BrowserTab, amount: Str) {
   expect tab.texts(css(".cost")) == ["The minimum costs {amount} a day in surprises avoided."]
@@ -17,17 +17,11 @@ fn expect_no_cost(tab: BrowserTab) {
   expect tab.texts(css(".cost")) == ["The minimum costs nothing."]
 }
 
-// What the plan's map says of a fare, whose route is on this row.
-fn tip(tab: BrowserTab, row: Int, day: Int) -> Text {
-  tab.attribute(css(".plan-map .fare-grid i:nth-child({row * 60 + day + 1})"), "data-tip")
-    else panic("no tip")
-}
-
 test "the choice starts on no minimum, and says which fares it's about" {
   tab = open_tab("/")
   expect tab.texts(css("#minimum option"))
     == ["No minimum", "12 hours", "8 hours", "6 hours", "4 hours", "2 hours", "1 hour"]
-  expect tab.value(field) == "no_minimum"
+  expect tab.value(minimum_field) == "no_minimum"
   expect tab.is_visible("A last-minute fare is one in focus that's 0, 1 or 2 days out.")
   expect tab.texts(css("#minimum-outcome p")).is_empty()
 }
@@ -35,16 +29,18 @@ test "the choice starts on no minimum, and says which fares it's about" {
 test "a minimum of 4 hours reaches Lisbon, and can be taken back" {
   tab = open_tab("/")
   before = schedule_lines(tab)
-  tab.type(field, "4 hours")
+  tab.type(minimum_field, "4 hours")
   expect plan_figures(tab) == ["111.3", "74.1", "600"]
   expect_cost(tab, "1.3")
   expect tab.has_text(css(".budget-row"), "of about 160.4 a day")
   expect tab.texts(css(".focus-bar a")) == ["600 checks a day would avoid 111.3 surprises"]
   expect schedule_lines(tab).size == 74
-  expect tip(tab, 9, 0) == "Lisbon, 0 days out: every 4 h, which takes 5 checks a day"
-  expect tip(tab, 0, 0) == "New York, 0 days out: every 1 h 51 min, which takes 12 checks a day"
+  expect shade_and_tip(tab, ".plan-map", 9, 0).1
+    == "Lisbon, 0 days out: every 4 h, which takes 5 checks a day"
+  expect shade_and_tip(tab, ".plan-map", 0, 0).1
+    == "New York, 0 days out: every 1 h 51 min, which takes 12 checks a day"
 
-  tab.type(field, "No minimum")
+  tab.type(minimum_field, "No minimum")
   expect plan_figures(tab) == ["112.6", "74.1", "600"]
   expect tab.count(css(".cost")) == 0
   expect before.size == 73 and schedule_lines(tab) == before
@@ -53,7 +49,7 @@ test "a minimum of 4 hours reaches Lisbon, and can be taken back" {
 test "a minimum that the plan already meets changes nothing" {
   tab = open_tab("/")
   before = schedule_lines(tab)
-  tab.type(field, "12 hours")
+  tab.type(minimum_field, "12 hours")
   expect_no_cost(tab)
   expect schedule_lines(tab) == before
 }
@@ -62,7 +58,7 @@ test "a small budget meets the minimum first" {
   tab = open_tab("/")
   tab.click("Seattle")
   tab.type("Price checks a day", "20")
-  tab.type(field, "4 hours")
+  tab.type(minimum_field, "4 hours")
   expect plan_figures(tab)[0] == "1.0"
   expect_cost(tab, "0.2")
   expect schedule_lines(tab) == [
@@ -75,9 +71,9 @@ test "a small budget meets the minimum first" {
 
 test "a focus with no last-minute fares is planned as before" {
   tab = open_tab("/")
-  tab.type("Fewest days out", "3")
+  focus_on_days(tab, 3, 59)
   before = schedule_lines(tab)
-  tab.type(field, "1 hour")
+  tab.type(minimum_field, "1 hour")
   expect plan_figures(tab)[0] == "78.8"
   expect_no_cost(tab)
   expect before.size == 84 and schedule_lines(tab) == before
@@ -85,29 +81,30 @@ test "a focus with no last-minute fares is planned as before" {
 
 test "another minimum puts the replay away, and new searches keep the choice" {
   tab = open_tab("/")
-  tab.type(field, "4 hours")
+  tab.type(minimum_field, "4 hours")
   tab.click("Replay with this plan")
   expect tab.has_text(css(".verdict"), "The estimate was 111.3.")
-  tab.type(field, "2 hours")
+  tab.type(minimum_field, "2 hours")
   expect tab.texts(css(".replay .count"))[1] == "?"
   expect plan_figures(tab)[0] == "104.5"
   expect_cost(tab, "8.1")
 
-  tab.type(field, "4 hours")
+  tab.type(minimum_field, "4 hours")
   tab.click("Invent new searches")
-  expect tab.value(field) == "four_hours"
+  expect tab.value(minimum_field) == "four_hours"
   expect plan_figures(tab)[0] == "116.8"
   expect_cost(tab, "1.0")
 }
 
 test "a log keeps the choice, and its fare with no rise nearby gets the minimum" {
   tab = open_tab("/")
-  tab.type(field, "8 hours")
+  tab.type(minimum_field, "8 hours")
   open_log(tab, log_of(small_rows))
   tab.click("JFK-LAX")
   expect plan_figures(tab)[2] == "48"
   expect_no_cost(tab)
-  expect tip(tab, 1, 2) == "JFK-LAX, 2 days out: every 8 h, which takes 2 checks a day"
+  expect shade_and_tip(tab, ".plan-map", 1, 2).1
+    == "JFK-LAX, 2 days out: every 8 h, which takes 2 checks a day"
 
   tab.type("Price checks a day", "7")
   expect_cost(tab, "< 0.1")
@@ -118,13 +115,13 @@ test "a log keeps the choice, and its fare with no rise nearby gets the minimum"
 test "fares with no checkouts nearby get the minimum, at a cost that's unknown" {
   tab = open_tab("/")
   open_log(tab, log_of(small_rows))
-  tab.type(field, "8 hours")
+  tab.type(minimum_field, "8 hours")
   tab.click("ATL-ORD")
   expect plan_figures(tab) == ["unknown", "unknown", "6"]
   expect tab.texts(css(".cost"))
     == ["What the minimum costs is unknown, since nobody reached checkout here."]
 
-  tab.type("Fewest days out", "3")
+  focus_on_days(tab, 3, 59)
   expect plan_figures(tab) == ["unknown", "unknown", "0"]
   expect_no_cost(tab)
 }
@@ -134,7 +131,7 @@ test "the schedule tells checks that avoid nothing from those whose gain is unkn
 
   // This fare that held is evidence for 2 days out, but not for the days before it.
   open_log(tab, log_of(small_rows + ["2027-01-07,SFO-SEA,3,60,150,150,,,,no"]))
-  tab.type(field, "12 hours")
+  tab.type(minimum_field, "12 hours")
   tab.type("Price checks a day", "9")
   expect schedule_lines(tab) == [
     "ATL-ORD,0,2,720,3,,720",
@@ -143,13 +140,13 @@ test "the schedule tells checks that avoid nothing from those whose gain is unkn
   ]
   gains = css(".schedule tbody td:nth-child(5)")
   expect tab.texts(gains) == ["0.19", "0.00", "unknown"]
-  tab.type("Most days out", "1")
+  focus_on_days(tab, 0, 1)
   expect tab.texts(gains).count(gain => gain == "unknown") == 2
 }
 
 test "a budget that can't cover the minimum is kept to, and the page says so" {
   tab = open_tab("/")
-  tab.type(field, "1 hour")
+  tab.type(minimum_field, "1 hour")
   for (budget, wait) in [(600, "1 h 9 min"), (689, "1 h 3 min"), (29, "24 h"), (0, "24 h")] {
     tab.type("Price checks a day", "{budget}")
     expect plan_figures(tab)[2] == "{budget}"
@@ -167,14 +164,14 @@ test "the chart follows the minimum, and keeps the even spread" {
   tab = open_tab("/")
   evenly = tab.attribute(css(".returns .evenly"), "d")
   expect tab.texts(css(".returns .curve-key .planned")) == ["Worst fares first"]
-  tab.type(field, "1 hour")
+  tab.type(minimum_field, "1 hour")
   expect tab.texts(css(".returns .curve-key .planned")) == ["Minimum, then worst fares"]
   expect tab.attribute(css(".returns .evenly"), "d") == evenly
 
   // The line goes through the plan at 690 checks, where the 30 last-minute fares are just hourly.
   tab.type("Price checks a day", "690")
   fares = plain_plan.fares(invent(1), Destination.all, 0, 2)
-  height = (264.0 - 256.0 * fares.sum(it => it.avoided_by(23)) / 200.0).round_to(1)
+  height = returns_area.y_of(fares.sum(it => it.avoided_by(23)), 200.0).round_to(1)
   expect tab.attribute(css(".returns circle"), "cy") == "{height}"
   expect (tab.attribute(css(".returns .best"), "d") else "").contains("L128.8 {height}L")
 }
@@ -182,14 +179,13 @@ test "the chart follows the minimum, and keeps the even spread" {
 test "the page's findings stay true when checks go to fares with no rises" {
   tab = open_tab("/")
   open_log(tab, log_of(small_rows))
-  tab.type(field, "8 hours")
+  tab.type(minimum_field, "8 hours")
   finding = css(".returns .finding")
   expect tab.texts(css(".budget-row .detail"))[2]
     == "of 600. No fare is checked more than hourly, or beyond the minimum without a rise nearby."
   expect tab.texts(finding) == ["Every fare here with rises is already refreshed hourly."]
 
-  tab.type("Fewest days out", "2")
-  tab.type("Most days out", "2")
+  focus_on_days(tab, 2, 2)
   tab.click("JFK-LAX")
   expect plan_figures(tab) == ["0.0", "0.0", "2"]
   expect tab.texts(finding) == ["No rises were seen here, so there's nothing to avoid."]
@@ -209,13 +205,12 @@ test "every minimum gives the plain planner's plan, and leaves the rest of the p
   without_minimum = plain_plan.spend(fares, 64).sum(it => it.avoided())
   tab = open_tab("/")
   for route in routes { tab.click(route.city) }
-  tab.type("Fewest days out", "1")
-  tab.type("Most days out", "20")
+  focus_on_days(tab, 1, 20)
   tab.type("Price checks a day", "64")
   searches_part = css(".summary, .stale-map, .curves, .receipt, .method, .focus-bar p")
   (about_searches, evenly) = (tab.texts(searches_part), plan_figures(tab)[1])
   for hours in [12, 8, 6, 4, 2, 1] {
-    tab.type(field, hours.with_noun("hour", "hours"))
+    tab.type(minimum_field, hours.with_noun("hour", "hours"))
     planned = plain_plan.spend_with_minimum(fares, 64, hours)
     expect plan_figures(tab) == [planned.sum(it => it.avoided()).to_fixed(1), evenly, "64"]
     expect tab.texts(css(".route-checks")) == Destination.all.map(route => {
@@ -223,7 +218,7 @@ test "every minimum gives the plain planner's plan, and leaves the rest of the p
     })
 
     for fare in planned {
-      expect tip(tab, Int(fare.route), fare.day)
+      expect shade_and_tip(tab, ".plan-map", Int(fare.route), fare.day).1
         .contains(if fare.checks == 0 { "only the daily" } else { "takes {fare.checks} check" })
     }
 
@@ -241,19 +236,19 @@ test "every minimum gives the plain planner's plan, and leaves the rest of the p
 test "the choice follows the budget in the Tab order, and takes the arrow keys" {
   tab = open_tab("/")
   tab.resize(1280, 800)
-  expect tab.bounding_box(field).x > tab.bounding_box("Budget slider").x
+  expect tab.bounding_box(minimum_field).x > tab.bounding_box("Budget slider").x
   tab.focus("Budget slider")
   tab.press("tab")
-  expect tab.is_focused(field)
+  expect tab.is_focused(minimum_field)
   for _ in 0..4 { tab.press("down") }
-  expect tab.value(field) == "four_hours"
+  expect tab.value(minimum_field) == "four_hours"
   expect plan_figures(tab)[0] == "111.3"
 }
 
 test "the choice and its longest note fit any screen" {
   set_time_limit(120s)
   tab = open_tab("/")
-  tab.type(field, "1 hour")
+  tab.type(minimum_field, "1 hour")
   for width in [320, 390, 704, 705, 992, 993, 1280] {
     tab.resize(width, 800)
     expect not tab.overflows_horizontally(css("html, .budget-row, .minimum"))

@@ -1,16 +1,19 @@
 import test_tabs { BrowserTab, css, open_tab }
-import ../page_helpers { open_log, plan_figures }
+import ../page_helpers {
+  focus_on_days, focus_on_fare, minimum_field, open_log, plan_figures, returns_area, shade_and_tip,
+  whole_number,
+}
 import ../plain
 import ../plain_plan
 import ../rules/invent { invent }
 import ../rules/destinations { Destination }
 import ../rules/sample_logs { checkout_rows, log_of }
+import ../rules/samples { denver }
 
 with test_tabs
 
 fn checks_by_route(tab: BrowserTab) -> List<Int> {
-  tab.texts(css(".route-checks"))
-    .map(text => text.replace(",", "").to_int() else panic("not a number"))
+  tab.texts(css(".route-checks")).map(text => whole_number(text))
 }
 
 test "the plan is the one that a plain planner makes" {
@@ -31,14 +34,10 @@ test "the plan is the one that a plain planner makes" {
 
 test "the map gives each fare's interval, and only to the fares in focus" {
   tab = open_tab("/")
-  tab.click("Denver")
-  tab.type("Fewest days out", "25")
-  tab.type("Most days out", "25")
+  focus_on_fare(tab, "Denver", 25)
   tab.type("Price checks a day", "6")
-  cell = css(".plan-map .fare-grid i:nth-child({5 * 60 + 25 + 1})")
-  expect tab.attribute(cell, "data-tip")
-    == "Denver, 25 days out: every 3 h 26 min, which takes 6 checks a day"
-  expect tab.attribute(cell, "data-shade") == "4"
+  expect shade_and_tip(tab, ".plan-map", denver, 25)
+    == ("4", "Denver, 25 days out: every 3 h 26 min, which takes 6 checks a day")
   expect tab.count(css(".plan-map .fare-grid [data-shade='0']")) == 599
   expect tab.is_visible("Shared among the 1 fare in focus.")
 }
@@ -46,7 +45,7 @@ test "the map gives each fare's interval, and only to the fares in focus" {
 test "a budget that's more than is useful isn't all spent" {
   tab = open_tab("/")
   tab.click("New York")
-  tab.type("Most days out", "1")
+  focus_on_days(tab, 0, 1)
   expect plan_figures(tab)[2] == "46"
   expect tab.has_text(css(".budget-row"), "of 600. No fare is checked more than hourly")
   expect tab.is_visible("Every fare here with rises is already refreshed hourly.")
@@ -79,11 +78,11 @@ test "the chart of returns passes through the plan and the even spread" {
   expect tab.texts(css(".returns .x-tick")).last() == "3,000"
   expect tab.texts(css(".returns .y-tick")).last() == "200"
 
-  // A budget of 600 is a fifth of the way along the plot, which is 386 units wide and 256 high.
+  // A budget of 600 is a fifth of the way along the plot, which is 386 units wide.
   fares = plain_plan.spend(plain_plan.fares(invent(1), Destination.all, 0, 59), 600)
-  planned = (264.0 - 256.0 * fares.sum(it => it.avoided()) / 200.0).round_to(1)
-  evenly = (264.0 - 256.0 * fares.sum(it => it.avoided_by(1)) / 200.0).round_to(1)
-  ceiling = (264.0 - 256.0 * fares.sum(it => it.surprises) / 200.0).round_to(1)
+  planned = returns_area.y_of(fares.sum(it => it.avoided()), 200.0).round_to(1)
+  evenly = returns_area.y_of(fares.sum(it => it.avoided_by(1)), 200.0).round_to(1)
+  ceiling = returns_area.y_of(fares.sum(it => it.surprises), 200.0).round_to(1)
   expect tab.attribute(css(".returns .ceiling"), "d") == "M40 {ceiling}L426 {ceiling}"
   expect tab.attribute(css(".returns circle"), "cx") == "117.2"
   expect tab.attribute(css(".returns circle"), "cy") == "{planned}"
@@ -95,9 +94,7 @@ test "a fare with no rises nearby gets no checks" {
   tab = open_tab("/")
   quiet = plain_plan.fares(invent(1), Destination.all, 0, 59).first_where(it => it.surprises == 0.0)
     else panic("every fare rose")
-  tab.click(quiet.route.city)
-  tab.type("Fewest days out", "{quiet.day}")
-  tab.type("Most days out", "{quiet.day}")
+  focus_on_fare(tab, quiet.route.city, quiet.day)
   expect plan_figures(tab) == ["0.0", "0.0", "0"]
   expect tab.is_visible("No rises were seen here, so there's nothing to avoid.")
 }
@@ -105,9 +102,7 @@ test "a fare with no rises nearby gets no checks" {
 test "a fare with no rises of its own gets checks for the rises around it" {
   expect plain.rises(plain.within(invent(1), [:denver], 32, 32)) == 0
   tab = open_tab("/")
-  tab.click("Denver")
-  tab.type("Fewest days out", "32")
-  tab.type("Most days out", "32")
+  focus_on_fare(tab, "Denver", 32)
   expect (plan_figures(tab)[0], plan_figures(tab)[2]) == ("0.2", "23")
 }
 
@@ -142,12 +137,11 @@ test "an even spread leaves out the unknown fares, and says so" {
   expect tab.texts(details)[1]
     == "avoided a day with the same budget, spread over 8 fares with checkouts nearby"
 
-  tab.type("Most days out", "7")
+  focus_on_days(tab, 0, 7)
   expect plan_figures(tab) == ["65.0", "64.7", "8"]
   expect tab.texts(details)[1] == "avoided a day with the same budget"
 
-  tab.type("Most days out", "30")
-  tab.type("Fewest days out", "20")
+  focus_on_days(tab, 20, 30)
   expect plan_figures(tab) == ["unknown", "unknown", "0"]
   expect tab.texts(details)[1] == "avoided a day with the same budget"
 }
@@ -156,7 +150,7 @@ test "a route with no checkouts takes a minimum from the plan, and nothing from 
   tab = open_tab("/")
   open_log(tab, log_of(one_busy_week() + ["2027-01-04,ATL-ORD,0,600,200,,,,,"]))
   tab.type("Price checks a day", "8")
-  tab.type("Refresh last-minute fares at least every", "12 hours")
+  tab.type(minimum_field, "12 hours")
   expect plan_figures(tab) == ["46.2", "64.7", "8"]
   expect tab.is_visible("The minimum costs 18.8 a day in surprises avoided.")
   expect tab.texts(css(".budget-row .detail"))[1].contains("over 8 fares")
@@ -164,8 +158,7 @@ test "a route with no checkouts takes a minimum from the plan, and nothing from 
 
 test "surprises that are too few to round to a tenth are called under 0.1" {
   tab = open_tab("/")
-  tab.click("Seattle")
-  tab.type("Fewest days out", "59")
+  focus_on_fare(tab, "Seattle", 59)
   tab.type("Price checks a day", "1")
   expect tab.texts(css(".budget-row .detail"))[0] == "of under 0.1 a day, or 49.8%"
 }
@@ -174,13 +167,12 @@ test "surprises that are too few to round to a tenth are called under 0.1" {
 fn ceiling_height(tab: BrowserTab) -> F64 {
   path = tab.attribute(css(".returns .ceiling"), "d") else panic("no line")
   y = path.cut_last(' ').1?.to_float() else panic("not a number")
-  (264.0 - y) / 256.0
+  returns_area.height_at(y)
 }
 
 test "the chart of returns can be read for a quiet fare" {
   tab = open_tab("/")
-  tab.click("Seattle")
-  tab.type("Fewest days out", "59")
+  focus_on_fare(tab, "Seattle", 59)
   tab.type("Price checks a day", "1")
   expect ceiling_height(tab) > 0.5
   expect tab.texts(css(".returns .y-tick")) == ["0", "0.002", "0.004", "0.006", "0.008"]
@@ -196,8 +188,7 @@ test "all the surprises are in the chart's upper half, at the height that its ax
   for route in [Destination.new_york, :washington, :seattle, :lisbon] {
     tab.click(route.city)
     for (first, last) in [(0, 59), (21, 40), (40, 59), (50, 59), (57, 59), (57, 57)] {
-      tab.type("Most days out", "{last}")
-      tab.type("Fewest days out", "{first}")
+      focus_on_days(tab, first, last)
       surprises = plain_plan.fares(searches, [route], first, last).sum(it => it.surprises)
       axis =
         tab.texts(css(".returns .y-tick")).map(label => label.to_float() else panic("not a number"))

@@ -1,5 +1,5 @@
 import test_tabs { BrowserTab, css, open_tab }
-import ../page_helpers { open_log }
+import ../page_helpers { focus_on_days, open_log }
 import ../rules/invent { invent }
 import ../rules/sample_logs { log_of }
 
@@ -36,8 +36,7 @@ test "the receipts come from the focus, which may have none of a kind" {
   tab = open_tab("/")
   tab.click("Seattle")
   expect tab.texts(css(".flight")) == List.filled(5, "BOS SEA")
-  tab.type("Fewest days out", "58")
-  tab.type("Most days out", "58")
+  focus_on_days(tab, 58, 58)
   expect tab.texts(css("[data-example=real_rise] p")) == ["No search in focus is like this."]
 }
 
@@ -87,7 +86,7 @@ test "receipts that stand side by side have every row level, whatever wraps" {
   tab = open_tab("/")
   for step in ["Show other searches", "Show other searches", "Seattle"] {
     tab.click(step)
-    if step == "Seattle" { tab.type("Fewest days out", "59") }
+    if step == "Seattle" { focus_on_days(tab, 59, 59) }
     for width in [470, 720, 940, 1180, 1280, 1920] {
       tab.resize(width, 800)
       cards = tab.bounding_boxes(css(".receipt"))

@@ -1,4 +1,5 @@
 import test_tabs { css, open_tab }
+import ../page_helpers { minimum_field }
 import ../plain
 import ../plain_plan
 import ../rules/invent { invent, invent_with_refreshes }
@@ -46,7 +47,7 @@ test "a replay follows the minimum" {
   tab = open_tab("/")
   tab.click("New York")
   tab.type("Price checks a day", "40")
-  tab.type("Refresh last-minute fares at least every", "2 hours")
+  tab.type(minimum_field, "2 hours")
   tab.click("Replay with this plan")
 
   fares = plain_plan.spend_with_minimum(plain_plan.fares(invent(1), [:new_york], 0, 59), 40, 2)

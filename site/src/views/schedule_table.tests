@@ -1,5 +1,7 @@
 import test_tabs { BrowserTab, css, open_tab }
-import ../page_helpers { download, plan_figures, schedule_lines }
+import ../page_helpers {
+  download, focus_on_days, focus_on_fare, plan_figures, schedule_lines, whole_number,
+}
 import ../plain_plan
 import ../rules/invent { invent }
 import ../rules/destinations { Destination }
@@ -9,7 +11,7 @@ with test_tabs
 test "the schedule starts with the fare that's refreshed most often" {
   tab = open_tab("/")
   tab.click("New York")
-  tab.type("Most days out", "3")
+  focus_on_days(tab, 0, 3)
   tab.type("Price checks a day", "9")
   fares = plain_plan.spend(plain_plan.fares(invent(1), [:new_york], 0, 3), 9)
   expect fares.map(it => it.checks) == [3, 2, 2, 2]
@@ -32,7 +34,7 @@ test "following the downloaded intervals for a day uses the budget exactly" {
   tab.type("Price checks a day", "777")
   var made = 0
   for line in schedule_lines(tab) {
-    numbers = line.split(',').list()[1..4].map(cell => cell.to_int() else panic("not a number"))
+    numbers = line.split(',').list()[1..4].map(cell => whole_number(cell))
     var minute = numbers[2]
     while minute < 24 * 60 {
       made += numbers[1] - numbers[0] + 1
@@ -64,23 +66,15 @@ test "a late page of a long schedule doesn't leave a short one blank" {
   expect tab.texts(css(".schedule tbody td"))[..4] == ["New York", "0 days out", "12 h", "1"]
 }
 
-fn focus_on_fare(tab: BrowserTab, city: Str, day: Int) {
-  tab.click(city)
-  tab.type("Fewest days out", "{day}")
-  tab.type("Most days out", "{day}")
-}
-
-fn number(cell: Str) -> Int { cell.to_int() else panic("not a number") }
-
 fn listed_times(line: Str) -> List<Int> {
-  line.split(',').list()[6].split(' ').list().map(time => number(time))
+  line.split(',').list()[6].split(' ').list().map(time => whole_number(time))
 }
 
 // The checks in a day of someone who makes just those that the file lists.
 fn listed_checks(file: [Text]) -> Int {
   file[1..].sum(line => {
     cells = line.split(',').list()
-    (number(cells[2]) - number(cells[1]) + 1) * listed_times(line).size
+    (whole_number(cells[2]) - whole_number(cells[1]) + 1) * listed_times(line).size
   })
 }
 
@@ -169,7 +163,7 @@ test "gains are sorted by their true amounts, and not by how they read" {
   tab = open_tab("/")
   tab.click("Seattle")
   tab.click("Lisbon")
-  tab.type("Fewest days out", "45")
+  focus_on_days(tab, 45, 59)
   tab.type("Price checks a day", "28")
   tab.click("Surprises avoided a day")
 

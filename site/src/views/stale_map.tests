@@ -1,5 +1,5 @@
 import test_tabs { BrowserTab, css, open_tab, role }
-import ../page_helpers { open_log }
+import ../page_helpers { map_cell, open_log }
 import ../plain
 import ../rules/destinations { Destination }
 import ../rules/invent { invent }
@@ -43,7 +43,7 @@ test "a cell is shaded by the checkouts of the days around it" {
     (Destination.miami, 20, 18, 22),
     (Destination.lisbon, 59, 55, 59),
   ] {
-    cell = css(".stale-map .fare-grid i:nth-child({Int(route) * 60 + day + 1})")
+    cell = map_cell(".stale-map", route.route(), day)
     pool = plain.within(searches, [route], first, last)
     (rises, checkouts) = (plain.rises(pool), plain.changes(pool).size)
     expect tab.attribute(cell, "data-tip")
@@ -120,8 +120,8 @@ test "any number of routes fits the maps, and can be brushed and picked" {
   for width in [320, 800, 1280] {
     tab.resize(width, 700)
     tab.click(last)
-    tab.finger_down(css(".stale-map .fare-grid i:nth-last-child({60 - 10})"), 1.0, 10.0)
-    tab.finger_move(css(".stale-map .fare-grid i:nth-last-child({60 - 40})"), 1.0, 10.0)
+    tab.finger_down(map_cell(".stale-map", routes - 1, 10), 1.0, 10.0)
+    tab.finger_move(map_cell(".stale-map", routes - 1, 40), 1.0, 10.0)
     tab.finger_up()
     expect tab.texts(css(".focus-bar p")) == ["{last}, 10–40 days out"]
     expect tab.texts(css(".route-share")).last() == "unknown"
