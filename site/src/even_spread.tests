@@ -1,16 +1,67 @@
-// The even spread, on logs where most fares are unknown.
+// The even spread that the plan is compared with, in its figure and in the chart of returns.
 import test_tabs { BrowserTab, css, open_tab }
-import ./page_helpers { focus_on_days, minimum_field, open_log, returns_area }
+import ./page_helpers { focus_on_days, minimum_field, open_log, plan_figures, returns_area }
 import ./plain_plan { Fare }
 import ./rules/destinations { Destination }
+import ./rules/invent { invent }
 import ./rules/minimum { Minimum }
 import ./rules/network { DaysOut }
-import ./rules/sample_logs { log_of, rows_for }
+import ./rules/sample_logs { checkout_rows, log_of, rows_for }
 import ./rules/samples { left, moved }
 import ./rules/search { Search }
 import ./search_log { GivenSearches, SearchLog }
 
 with test_tabs
+
+test "an even spread is over the fares in focus" {
+  tab = open_tab("/")
+  tab.click("London")
+  tab.type("Price checks a day", "150")
+
+  // Sixty fares get two checks each, and half of them get a third.
+  fares = plain_plan.fares(invent(1), [:london], 0, 59)
+  expect plan_figures(tab)[1]
+    == fares.sum(it => (it.avoided_by(2) + it.avoided_by(3)) / 2.0).to_fixed(1)
+}
+
+// With their neighbors, these make 8 of the route's 60 fares known.
+fn one_busy_week() -> List<Text> {
+  [0, 1, 2, 3, 4, 5, 6].flat_map(
+    day => checkout_rows(20, "230", day) + checkout_rows(80, "200", day)
+  )
+}
+
+test "an even spread leaves out the unknown fares, and says so" {
+  tab = open_tab("/")
+  details = css(".budget-row .detail")
+  expect plan_figures(tab) == ["112.6", "74.1", "600"]
+  expect tab.texts(details)[1] == "avoided a day with the same budget"
+
+  open_log(tab, log_of(one_busy_week()))
+  tab.type("Price checks a day", "8")
+  expect plan_figures(tab) == ["65.0", "64.7", "8"]
+  expect tab.texts(details)[0].ends_with("That leaves out 52 fares with no checkouts nearby.")
+  expect tab.texts(details)[1]
+    == "avoided a day with the same budget, spread over 8 fares with checkouts nearby"
+
+  focus_on_days(tab, 0, 7)
+  expect plan_figures(tab) == ["65.0", "64.7", "8"]
+  expect tab.texts(details)[1] == "avoided a day with the same budget"
+
+  focus_on_days(tab, 20, 30)
+  expect plan_figures(tab) == ["unknown", "unknown", "0"]
+  expect tab.texts(details)[1] == "avoided a day with the same budget"
+}
+
+test "a route with no checkouts takes a minimum from the plan, and nothing from the even spread" {
+  tab = open_tab("/")
+  open_log(tab, log_of(one_busy_week() + ["2027-01-04,ATL-ORD,0,600,200,,,,,"]))
+  tab.type("Price checks a day", "8")
+  tab.type(minimum_field, "12 hours")
+  expect plan_figures(tab) == ["46.2", "64.7", "8"]
+  expect tab.is_visible("The minimum costs 18.8 a day in surprises avoided.")
+  expect tab.texts(css(".budget-row .detail"))[1].contains("over 8 fares")
+}
 
 type Rises = Int where 0 <= it <= 8
 

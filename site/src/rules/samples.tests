@@ -3,6 +3,7 @@ import ./destinations { Destination }
 import ./network { DaysOut, QuoteAge, Route }
 import ./search { Checkout, Search }
 
+pub const new_york = Destination.new_york.route()
 pub const washington = Destination.washington.route()
 pub const orlando = Destination.orlando.route()
 pub const miami = Destination.miami.route()

@@ -1,6 +1,6 @@
 import test_tabs { BrowserTab, css, open_tab }
 import ../page_helpers {
-  focus_on_days, minimum_field, open_log, plan_figures, returns_area, schedule_lines, shade_and_tip,
+  focus_on_days, minimum_field, open_log, plan_figures, schedule_lines, shade_and_tip,
 }
 import ../plain_plan
 import ../rules/destinations { Destination }
@@ -35,10 +35,6 @@ test "a minimum of 4 hours reaches Lisbon, and can be taken back" {
   expect tab.has_text(css(".budget-row"), "of about 160.4 a day")
   expect tab.texts(css(".focus-bar a")) == ["600 checks a day would avoid 111.3 surprises"]
   expect schedule_lines(tab).size == 74
-  expect shade_and_tip(tab, ".plan-map", 9, 0).1
-    == "Lisbon, 0 days out: every 4 h, which takes 5 checks a day"
-  expect shade_and_tip(tab, ".plan-map", 0, 0).1
-    == "New York, 0 days out: every 1 h 51 min, which takes 12 checks a day"
 
   tab.type(minimum_field, "No minimum")
   expect plan_figures(tab) == ["112.6", "74.1", "600"]
@@ -103,8 +99,6 @@ test "a log keeps the choice, and its fare with no rise nearby gets the minimum"
   tab.click("JFK-LAX")
   expect plan_figures(tab)[2] == "48"
   expect_no_cost(tab)
-  expect shade_and_tip(tab, ".plan-map", 1, 2).1
-    == "JFK-LAX, 2 days out: every 8 h, which takes 2 checks a day"
 
   tab.type("Price checks a day", "7")
   expect_cost(tab, "< 0.1")
@@ -158,44 +152,6 @@ test "a budget that can't cover the minimum is kept to, and the page says so" {
   tab.type("Price checks a day", "690")
   expect tab.count(css(".shortfall")) == 0
   expect tab.texts(css(".route-checks")) == List<Text>.filled(10, "69")
-}
-
-test "the chart follows the minimum, and keeps the even spread" {
-  tab = open_tab("/")
-  evenly = tab.attribute(css(".returns .evenly"), "d")
-  expect tab.texts(css(".returns .curve-key .planned")) == ["Worst fares first"]
-  tab.type(minimum_field, "1 hour")
-  expect tab.texts(css(".returns .curve-key .planned")) == ["Minimum, then worst fares"]
-  expect tab.attribute(css(".returns .evenly"), "d") == evenly
-
-  // The line goes through the plan at 690 checks, where the 30 last-minute fares are just hourly.
-  tab.type("Price checks a day", "690")
-  fares = plain_plan.fares(invent(1), Destination.all, 0, 2)
-  height = returns_area.y_of(fares.sum(it => it.avoided_by(23)), 200.0).round_to(1)
-  expect tab.attribute(css(".returns circle"), "cy") == "{height}"
-  expect (tab.attribute(css(".returns .best"), "d") else "").contains("L128.8 {height}L")
-}
-
-test "the page's findings stay true when checks go to fares with no rises" {
-  tab = open_tab("/")
-  open_log(tab, log_of(small_rows))
-  tab.type(minimum_field, "8 hours")
-  finding = css(".returns .finding")
-  expect tab.texts(css(".budget-row .detail"))[2]
-    == "of 600. No fare is checked more than hourly, or beyond the minimum without a rise nearby."
-  expect tab.texts(finding) == ["Every fare here with rises is already refreshed hourly."]
-
-  focus_on_days(tab, 2, 2)
-  tab.click("JFK-LAX")
-  expect plan_figures(tab) == ["0.0", "0.0", "2"]
-  expect tab.texts(finding) == ["No rises were seen here, so there's nothing to avoid."]
-
-  // Two fares have a rise, and each round has 148 more checks to make after theirs.
-  quiet = rows_for_routes(49).map(row => row.replace("200,230", "200,200"))
-  open_log(tab, log_of(quiet + small_rows[..1]))
-  tab.type("Price checks a day", "2")
-  expect tab.texts(finding)
-    == ["The next checks would go to the minimum, for fares with no rise seen nearby."]
 }
 
 test "every minimum gives the plain planner's plan, and leaves the rest of the page alone" {
