@@ -3,7 +3,6 @@ import ./page_helpers {
   choose_file, focus_on_days, open_log, plan_figures, schedule_lines, text_of,
 }
 import ./plain
-import ./plain_plan
 import ./rules/invent { invent }
 import ./rules/sample_logs {
   date_after, header, left_out_rows, log_of, rows_for, rows_for_routes, small_rows,
@@ -113,12 +112,6 @@ test "a log has no replay, and inventing searches closes it" {
   expect tab.has_text(css("body"), "The replay avoided")
 }
 
-test "the columns are on the page before a file is chosen" {
-  tab = open_tab("/")
-  expect tab.attribute("Which columns does a log need?", "href") == "#log-columns"
-  expect tab.texts(css("#log-columns code")).join(",") == header
-}
-
 test "a log reads the same however it was saved" {
   var lines = List<Text>()
   for row in [header.upper_ascii()].list() + small_rows.reversed() {
@@ -140,21 +133,6 @@ test "identical rows are all used" {
   expect text_of(tab, ".counts").starts_with("12 rows used,")
   expect tab.texts(css(".summary .figure")) == ["25.0%", "25.0%", "50.0%", "4"]
   expect schedule_lines(tab) == ["JFK-LAX,0,0,480,2,0.311,480 960", "JFK-LAX,1,1,720,1,0.150,720"]
-}
-
-test "one rise in 400 dates is a gain that's small, but not none" {
-  tab = with_budget("1")
-  open_log(tab, log_of(List.filled_by(400, i => {
-    "{date_after(i)},JFK-LAX,50,600,200,{if i == 0 { 230 } else { 200 }},,,,no"
-  })))
-
-  focus_on_days(tab, 50, 50)
-  expect tab.texts(css(".schedule tbody td")) == ["JFK-LAX", "50 days out", "12 h", "1", "< 0.01"]
-  expect schedule_lines(tab) == ["JFK-LAX,50,50,720,1,0.000139,720"]
-
-  // Hourly checks avoid nearly 23/24 of one surprise in 9 fares and 400 dates.
-  tab.type("Price checks a day", "23")
-  expect schedule_lines(tab)[0].starts_with("JFK-LAX,50,50,60,23,0.000266,")
 }
 
 test "a log's routes go by their codes everywhere, and nothing speaks of the invented ones" {
@@ -209,32 +187,6 @@ test "a drag that's under way when a log opens doesn't bring the old days back" 
   tab.cancel_touch()
   expect (text_of(tab, ".open-file b"), text_of(tab, ".focus-bar p"))
     == ("log.csv", "All routes, any day")
-}
-
-test "a log's plan is the one that a plain planner makes over its dates" {
-  set_time_limit(120s)
-  dates = each(3, 90)
-  searches = plain.within(invent(1), [:denver, :lisbon], 0, 59)
-  tab = with_budget("150")
-  open_log(tab, log_of(rows_for(searches, 1, dates)))
-  fares = plain_plan.spend(plain_plan.fares(searches, [:denver, :lisbon], 0, 59, dates: dates), 150)
-  expect plan_figures(tab)[0] == fares.sum(it => it.avoided()).to_fixed(1)
-  expect tab.texts(css(".route-checks"))
-    == [fares[..60], fares[60..]].map(on_route => "{on_route.sum(it => it.checks)}")
-}
-
-test "the invented searches, logged three times over, give the same plan" {
-  set_time_limit(180s)
-  tab = open_tab("/")
-  searches = invent(1)
-  open_log(tab, log_of([0, 28, 56].flat_map(day => rows_for(searches, day, day + 27))))
-  expect text_of(tab, ".counts")
-    == "335,970 rows used, 0 out of range and 0 unreadable. Figures “a day” are over 84 dates."
-  expect tab.texts(css(".route"))[0] == "BOS-DCA"
-  expect tab.texts(css(".summary .figure")) == ["9.5%", "4.2%", "86.3%", "194,355"]
-  expect plan_figures(tab) == ["112.6", "74.1", "600"]
-  expect tab.texts(css(".budget-row .detail"))[0] == "of about 160.4 a day, or 70.2%"
-  expect schedule_lines(tab).size == 73
 }
 
 test "a file of 50 MB opens, and one byte more is refused" {

@@ -67,3 +67,8 @@ pub fn PlotArea.y_of(self, amount: F64, top: F64) -> F64 { @bottom - @height * a
 
 // How far up the plot a y is, from 0 to 1.
 pub fn PlotArea.height_at(self, y: F64) -> F64 { (@bottom - y) / @height }
+
+// The checks a day beside each row of the plan's map.
+pub fn checks_by_route(tab: BrowserTab) -> List<Int> {
+  tab.texts(css(".route-checks")).map(text => whole_number(text))
+}

@@ -1,6 +1,6 @@
 // An amount that's small is never shown as none, nor a share that's nearly all as the whole.
 import test_tabs { css, open_tab }
-import ./page_helpers { open_log, plan_figures }
+import ./page_helpers { focus_on_days, focus_on_fare, open_log, plan_figures, schedule_lines }
 import ./rules/sample_logs { checkout_rows, date_after, log_of, route_code }
 
 with test_tabs
@@ -68,4 +68,27 @@ test "where nothing is none or the whole, nothing on the page says so" {
 
   for untrue in ["(0.0%", "(100.0%"] { expect tab.count(css("[data-tip*='{untrue}']")) == 0 }
   expect ["< 0.1%", "> 99.9%", "less than $1"].all(words => page.contains(words))
+}
+
+test "one rise in 400 dates is a gain that's small, but not none" {
+  tab = open_tab("/")
+  tab.type("Price checks a day", "1")
+  open_log(tab, log_of(List.filled_by(400, i => {
+    "{date_after(i)},JFK-LAX,50,600,200,{if i == 0 { 230 } else { 200 }},,,,no"
+  })))
+
+  focus_on_days(tab, 50, 50)
+  expect tab.texts(css(".schedule tbody td")) == ["JFK-LAX", "50 days out", "12 h", "1", "< 0.01"]
+  expect schedule_lines(tab) == ["JFK-LAX,50,50,720,1,0.000139,720"]
+
+  // Hourly checks avoid nearly 23/24 of one surprise in 9 fares and 400 dates.
+  tab.type("Price checks a day", "23")
+  expect schedule_lines(tab)[0].starts_with("JFK-LAX,50,50,60,23,0.000266,")
+}
+
+test "surprises that are too few to round to a tenth are called under 0.1" {
+  tab = open_tab("/")
+  focus_on_fare(tab, "Seattle", 59)
+  tab.type("Price checks a day", "1")
+  expect tab.texts(css(".budget-row .detail"))[0] == "of under 0.1 a day, or 49.8%"
 }

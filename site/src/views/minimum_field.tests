@@ -17,7 +17,7 @@ fn expect_no_cost(tab: BrowserTab) {
   expect tab.texts(css(".cost")) == ["The minimum costs nothing."]
 }
 
-test "the choice starts on no minimum, and says which fares it's about" {
+test "the field starts on no minimum, and says which fares it's about" {
   tab = open_tab("/")
   expect tab.texts(css("#minimum option"))
     == ["No minimum", "12 hours", "8 hours", "6 hours", "4 hours", "2 hours", "1 hour"]
@@ -26,7 +26,7 @@ test "the choice starts on no minimum, and says which fares it's about" {
   expect tab.texts(css("#minimum-outcome p")).is_empty()
 }
 
-test "a minimum of 4 hours reaches Lisbon, and can be taken back" {
+test "a minimum changes the figures and the schedule, and can be taken back" {
   tab = open_tab("/")
   before = schedule_lines(tab)
   tab.type(minimum_field, "4 hours")
@@ -65,7 +65,7 @@ test "a small budget meets the minimum first" {
   ]
 }
 
-test "a focus with no last-minute fares is planned as before" {
+test "a minimum changes nothing in a focus with no last-minute fares" {
   tab = open_tab("/")
   focus_on_days(tab, 3, 59)
   before = schedule_lines(tab)
@@ -75,7 +75,7 @@ test "a focus with no last-minute fares is planned as before" {
   expect before.size == 84 and schedule_lines(tab) == before
 }
 
-test "another minimum puts the replay away, and new searches keep the choice" {
+test "another minimum puts the replay away, and new searches keep the minimum" {
   tab = open_tab("/")
   tab.type(minimum_field, "4 hours")
   tab.click("Replay with this plan")
@@ -92,7 +92,7 @@ test "another minimum puts the replay away, and new searches keep the choice" {
   expect_cost(tab, "1.0")
 }
 
-test "a log keeps the choice, and its fare with no rise nearby gets the minimum" {
+test "opening a log keeps the minimum, and its fare with no rise nearby gets it" {
   tab = open_tab("/")
   tab.type(minimum_field, "8 hours")
   open_log(tab, log_of(small_rows))
@@ -118,24 +118,6 @@ test "fares with no checkouts nearby get the minimum, at a cost that's unknown" 
   focus_on_days(tab, 3, 59)
   expect plan_figures(tab) == ["unknown", "unknown", "0"]
   expect_no_cost(tab)
-}
-
-test "the schedule tells checks that avoid nothing from those whose gain is unknown" {
-  tab = open_tab("/")
-
-  // This fare that held is evidence for 2 days out, but not for the days before it.
-  open_log(tab, log_of(small_rows + ["2027-01-07,SFO-SEA,3,60,150,150,,,,no"]))
-  tab.type(minimum_field, "12 hours")
-  tab.type("Price checks a day", "9")
-  expect schedule_lines(tab) == [
-    "ATL-ORD,0,2,720,3,,720",
-    "JFK-LAX,0,2,720,3,0.188,720",
-    "SFO-SEA,0,2,720,3,0.000000,720",
-  ]
-  gains = css(".schedule tbody td:nth-child(5)")
-  expect tab.texts(gains) == ["0.19", "0.00", "unknown"]
-  focus_on_days(tab, 0, 1)
-  expect tab.texts(gains).count(gain => gain == "unknown") == 2
 }
 
 test "a budget that can't cover the minimum is kept to, and the page says so" {
@@ -189,7 +171,7 @@ test "every minimum gives the plain planner's plan, and leaves the rest of the p
   }
 }
 
-test "the choice follows the budget in the Tab order, and takes the arrow keys" {
+test "the field follows the budget in the Tab order, and takes the arrow keys" {
   tab = open_tab("/")
   tab.resize(1280, 800)
   expect tab.bounding_box(minimum_field).x > tab.bounding_box("Budget slider").x
@@ -201,7 +183,7 @@ test "the choice follows the budget in the Tab order, and takes the arrow keys" 
   expect plan_figures(tab)[0] == "111.3"
 }
 
-test "the choice and its longest note fit any screen" {
+test "the field and its longest note fit any screen" {
   set_time_limit(120s)
   tab = open_tab("/")
   tab.type(minimum_field, "1 hour")

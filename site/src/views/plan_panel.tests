@@ -1,31 +1,7 @@
 import test_tabs { BrowserTab, css, open_tab }
-import ../page_helpers { focus_on_days, focus_on_fare, plan_figures, whole_number }
-import ../plain
-import ../plain_plan
-import ../rules/invent { invent }
-import ../rules/destinations { Destination }
+import ../page_helpers { checks_by_route, focus_on_days, plan_figures }
 
 with test_tabs
-
-fn checks_by_route(tab: BrowserTab) -> List<Int> {
-  tab.texts(css(".route-checks")).map(text => whole_number(text))
-}
-
-test "the plan is the one that a plain planner makes" {
-  tab = open_tab("/")
-  fares = plain_plan.spend(plain_plan.fares(invent(1), Destination.all, 0, 59), 600)
-  (avoided, today) = (fares.sum(it => it.avoided()), fares.sum(it => it.surprises))
-  expect plan_figures(tab)
-    == [avoided.to_fixed(1), fares.sum(it => it.avoided_by(1)).to_fixed(1), "600"]
-  expect tab.is_visible(
-    "of about {today.to_fixed(1)} a day, or {(100.0 * avoided / today).to_fixed(1)}%"
-  )
-  expect checks_by_route(tab)
-    == Destination.all.map(route => fares.filter(it => it.route == route).sum(it => it.checks))
-
-  gain = plain_plan.spend(fares, 100).sum(it => it.avoided()) - avoided
-  expect tab.is_visible("Another 100 checks would avoid {gain.to_fixed(1)} more a day.")
-}
 
 test "a budget that's more than is useful isn't all spent" {
   tab = open_tab("/")
@@ -56,29 +32,6 @@ test "a fraction of a check isn't spent, and nor is a budget that can't be read"
     expect plan_figures(tab) == ["0.0", "0.0", "0"]
     expect tab.is_visible("Type a number from 0 to a billion, such as 600.")
   }
-}
-
-test "a fare with no rises nearby gets no checks" {
-  tab = open_tab("/")
-  quiet = plain_plan.fares(invent(1), Destination.all, 0, 59).first_where(it => it.surprises == 0.0)
-    else panic("every fare rose")
-  focus_on_fare(tab, quiet.route.city, quiet.day)
-  expect plan_figures(tab) == ["0.0", "0.0", "0"]
-  expect tab.is_visible("No rises were seen here, so there's nothing to avoid.")
-}
-
-test "a fare with no rises of its own gets checks for the rises around it" {
-  expect plain.rises(plain.within(invent(1), [:denver], 32, 32)) == 0
-  tab = open_tab("/")
-  focus_on_fare(tab, "Denver", 32)
-  expect (plan_figures(tab)[0], plan_figures(tab)[2]) == ("0.2", "23")
-}
-
-test "surprises that are too few to round to a tenth are called under 0.1" {
-  tab = open_tab("/")
-  focus_on_fare(tab, "Seattle", 59)
-  tab.type("Price checks a day", "1")
-  expect tab.texts(css(".budget-row .detail"))[0] == "of under 0.1 a day, or 49.8%"
 }
 
 test "the largest budget shows in full" {

@@ -70,7 +70,7 @@ test "a receipt tells one search's story" {
   }
 }
 
-test "the first screen's five receipts have their rows level" {
+test "a fresh page's five receipts have their rows level" {
   tab = open_tab("/")
   tab.resize(1280, 800)
   for label in ["Displayed", "Final price"] {

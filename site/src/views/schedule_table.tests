@@ -1,10 +1,12 @@
 import test_tabs { BrowserTab, css, open_tab }
 import ../page_helpers {
-  download, focus_on_days, focus_on_fare, plan_figures, schedule_lines, whole_number,
+  download, focus_on_days, focus_on_fare, minimum_field, open_log, plan_figures, schedule_lines,
+  whole_number,
 }
 import ../plain_plan
 import ../rules/invent { invent }
 import ../rules/destinations { Destination }
+import ../rules/sample_logs { log_of, small_rows }
 
 with test_tabs
 
@@ -87,7 +89,7 @@ test "the download for a budget of 1 lists one check" {
   ]
 }
 
-test "the download for the first screen lists 600 checks" {
+test "a fresh page's download lists 600 checks" {
   tab = open_tab("/")
   file = download(tab)
   expect (file[1..].size, listed_checks(file)) == (73, 600)
@@ -139,7 +141,7 @@ fn reads_as(shown: Str, amount: F64) -> Bool {
 }
 
 // Each route's last day is quiet, so the amounts fall on both sides of what can be rounded.
-test "every gain reads as its amount, and nothing on the page is about a bound" {
+test "every gain reads as its amount, and the page never says “about <”" {
   set_time_limit(120s)
   searches = invent(1)
   tab = open_tab("/")
@@ -171,4 +173,22 @@ test "gains are sorted by their true amounts, and not by how they read" {
   expect tab.texts(css(".schedule tbody td:nth-child(2)"))[..3]
     == ["59 days out", "46 days out", "52 days out"]
   expect tab.texts(css(".schedule tbody td:nth-child(5)"))[..3] == ["< 0.01", "0.01", "0.01"]
+}
+
+test "the schedule tells checks that avoid nothing from those whose gain is unknown" {
+  tab = open_tab("/")
+
+  // This fare that held is evidence for 2 days out, but not for the days before it.
+  open_log(tab, log_of(small_rows + ["2027-01-07,SFO-SEA,3,60,150,150,,,,no"]))
+  tab.type(minimum_field, "12 hours")
+  tab.type("Price checks a day", "9")
+  expect schedule_lines(tab) == [
+    "ATL-ORD,0,2,720,3,,720",
+    "JFK-LAX,0,2,720,3,0.188,720",
+    "SFO-SEA,0,2,720,3,0.000000,720",
+  ]
+  gains = css(".schedule tbody td:nth-child(5)")
+  expect tab.texts(gains) == ["0.19", "0.00", "unknown"]
+  focus_on_days(tab, 0, 1)
+  expect tab.texts(gains).count(gain => gain == "unknown") == 2
 }

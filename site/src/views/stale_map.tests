@@ -64,7 +64,7 @@ test "the bars count the rises on the picked routes" {
   expect style.contains("height: {100 * counts[5] / (counts.max() else 0)}%")
 }
 
-test "the worst week is one click away, and its share is the one that was promised" {
+test "the worst week is one click away, and then has the share that its button gave" {
   tab = open_tab("/")
   searches = invent(1)
   var worst: (F64, Text, Text) = (0.0, "", "")

@@ -1,15 +1,11 @@
-// The page, shown searches that are written by hand. The invented ones give every fare checkouts.
+// What the whole page says of unknown fares. The invented searches give every fare checkouts, so
+// these are written by hand.
 import test_tabs { BrowserTab, css, open_tab }
 import ./page_helpers { focus_on_days, plan_figures, shade_and_tip, text_of }
 import ./rules/destinations { Destination }
 import ./rules/samples { denver, left, london, miami, moved }
-import ./rules/search { Checkout }
-
-pub data GivenSearches { all: List<Search> }
-
-pub GivenSearches is SearchLog {
-  fn searches(self, _seed: Int) -> List<Search> { @all }
-}
+import ./rules/search { Checkout, Search }
+import ./search_log { GivenSearches, SearchLog }
 
 // Everyone searched 10 days out. Nobody checked out for London, and Miami's fare held for a shopper
 // who paid for extras. Denver's rose once, dropped once by more, held twice, and lost 96 shoppers.
