@@ -7,7 +7,7 @@ import ./plain
 import ./plain_plan
 import ./rules/destinations { Destination }
 import ./rules/invent { invent }
-import ./rules/sample_logs { log_of, rows_for }
+import ./rules/sample_logs { checkout_rows, log_of, rows_for }
 
 with test_tabs
 
@@ -68,4 +68,18 @@ test "a fare with no rises of its own gets checks for the rises around it" {
   tab = open_tab("/")
   focus_on_fare(tab, "Denver", 32)
   expect (plan_figures(tab)[0], plan_figures(tab)[2]) == ("0.2", "23")
+}
+
+test "of fares that all tie, the first route's first days get the checks" {
+  rows = ["JFK-LAX", "ATL-ORD"].flat_map(route => {
+    List.filled_by(60, day => day).flat_map(day => {
+      checkout_rows(1, "230", day, route: route) + checkout_rows(4, "200", day, route: route)
+    })
+  })
+
+  tab = open_tab("/")
+  open_log(tab, log_of(rows))
+  tab.type("Price checks a day", "3")
+  expect plan_figures(tab) == ["1.4", "1.4", "3"]
+  expect schedule_lines(tab) == ["ATL-ORD,0,2,720,3,1.386,720"]
 }

@@ -1,8 +1,9 @@
 import test_tabs { BrowserTab, css, open_tab, role, wait }
-import ../page_helpers { curve_area, focus_on_days, focus_on_fare }
+import ../page_helpers { curve_area, focus_on_days, focus_on_fare, open_log, text_of }
 import ../plain
 import ../rules/invent { invent }
 import ../rules/destinations { Destination }
+import ../rules/sample_logs { checkout_rows, log_of }
 import ../rules/search { Search }
 
 with test_tabs
@@ -75,6 +76,21 @@ test "the reaction curve plots who booked, by how the fare moved" {
   expect tab.texts(css(".reaction-panel .finding")) == [
     "Share who booked: {plain.percent_of(held.0, held.1)} when the fare held, and {plain.percent_of(rose.0, rose.1)} when it rose.",
   ]
+}
+
+test "one cent takes a checkout into the reaction curve's next group" {
+  booked = ["174.99", "215", "300"].map(price => "2027-01-04,JFK-LAX,0,600,200,{price},,,,yes")
+  left = ["175", "215.01", "300.01"].flat_map(price => checkout_rows(1, price, 0))
+  tab = open_tab("/")
+  open_log(tab, log_of(booked + left))
+  groups = ["1 of 1", "0 of 1", "0 of 0", "1 of 1", "0 of 1", "0 of 0", "1 of 1", "0 of 1"]
+  for i, group in groups {
+    tip = tab.attribute(css(".reaction-panel .slice:nth-of-type({i + 1})"), "data-tip") else ""
+    expect tip.contains(": {group} booked")
+  }
+
+  expect text_of(tab, ".reaction-panel .finding")
+    == "Share who booked: unknown when the fare held, and 50.0% when it rose."
 }
 
 test "the curves for all the searches stay behind those in focus" {

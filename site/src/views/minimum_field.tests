@@ -193,3 +193,24 @@ test "the field and its longest note fit any screen" {
     expect not tab.bounding_box(css(".minimum")).overlaps(tab.bounding_box(css(".budget")))
   }
 }
+
+test "a minimum that's one check short costs nothing where no fare in focus has risen" {
+  tab = open_tab("/")
+  open_log(tab, log_of(small_rows))
+  focus_on_days(tab, 2, 59)
+  tab.type(minimum_field, "1 hour")
+  tab.type("Price checks a day", "45")
+  expect tab.texts(css(".shortfall")) == [
+    "This budget can't meet the minimum, which takes 46 checks a day. It all goes to last-minute fares, and some wait 1 h 3 min between refreshes.",
+  ]
+  expect_no_cost(tab)
+  expect plan_figures(tab) == ["0.0", "0.0", "45"]
+  expect tab.texts(css(".budget-row .detail"))[..2] == [
+    "No rises were seen here. That leaves out 115 fares with no checkouts nearby.",
+    "avoided a day with the same budget, spread over 1 fare with checkouts nearby",
+  ]
+
+  [unknown, quiet] = schedule_lines(tab) else panic("not two lines")
+  expect unknown.starts_with("ATL-ORD,2,2,60,23,,60 120 ")
+  expect quiet.starts_with("JFK-LAX,2,2,63,22,0.000000,63 126 ")
+}

@@ -1,5 +1,5 @@
 import test_tabs { css, open_tab }
-import ../page_helpers { focus_on_fare, minimum_field, open_log, shade_and_tip }
+import ../page_helpers { focus_on_fare, minimum_field, open_log, shade_and_tip, text_of }
 import ../rules/sample_logs { log_of, small_rows }
 import ../rules/samples { denver, lisbon, new_york }
 
@@ -31,4 +31,20 @@ test "the map shows the minimum for a log's fare with no rise nearby" {
   tab.click("JFK-LAX")
   expect shade_and_tip(tab, ".plan-map", 1, 2).1
     == "JFK-LAX, 2 days out: every 8 h, which takes 2 checks a day"
+}
+
+test "a fare has the shade that the key gives its interval" {
+  tab = open_tab("/")
+  focus_on_fare(tab, "New York", 0)
+  for (budget, wait, label) in [
+    (4, "4 h 48 min", "6 h or less"),
+    (5, "4 h", "4 h or less"),
+    (10, "2 h 11 min", "4 h or less"),
+    (11, "2 h", "2 h or less"),
+  ] {
+    tab.type("Price checks a day", "{budget}")
+    (some(shade), tip) = shade_and_tip(tab, ".plan-map", new_york, 0) else panic("no shade")
+    expect tip == "New York, 0 days out: every {wait}, which takes {budget} checks a day"
+    expect text_of(tab, ".plan-map .shade-key span:has([data-shade='{shade}'])") == label
+  }
 }

@@ -1,5 +1,5 @@
 import test_tabs { css, open_tab }
-import ../page_helpers { minimum_field }
+import ../page_helpers { minimum_field, text_of }
 import ../plain
 import ../plain_plan
 import ../rules/invent { invent, invent_with_refreshes }
@@ -41,6 +41,16 @@ test "a replay is put away when its budget, its focus or its searches change" {
     if change == "budget" { tab.type("Price checks a day", "601") } else { tab.click(change) }
     expect tab.texts(css(".replay .count"))[1] == "?"
   }
+}
+
+test "a replay comes back with the plan that it tested" {
+  tab = open_tab("/")
+  tab.click("Replay with this plan")
+  tab.type("Price checks a day", "601")
+  tab.type("Price checks a day", "600")
+  expect tab.texts(css(".replay .count")) == ["4,498", "1,356", "1,987", "707"]
+  expect text_of(tab, ".verdict")
+    == "The replay avoided 112.2 surprises a day. The estimate was 112.6."
 }
 
 test "a replay follows the minimum" {

@@ -26,6 +26,14 @@ test "the chart of returns passes through the plan and the even spread" {
   expect (tab.attribute(css(".returns .evenly"), "d") else "").contains("L117.2 {evenly}L")
 }
 
+test "a budget that's past the slider's end is spent, and the chart runs on to it" {
+  tab = open_tab("/")
+  tab.type("Price checks a day", "5,000")
+  expect plan_figures(tab) == ["149.5", "140.7", "5,000"]
+  expect tab.value("Budget slider") == "3000"
+  expect tab.texts(css(".returns .x-tick")) == ["0", "1,000", "2,000", "3,000", "4,000", "5,000"]
+}
+
 test "a minimum moves the plan's line, and not the even spread's" {
   tab = open_tab("/")
   evenly = tab.attribute(css(".returns .evenly"), "d")

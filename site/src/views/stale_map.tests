@@ -1,9 +1,9 @@
 import test_tabs { BrowserTab, css, open_tab, role }
-import ../page_helpers { map_cell, open_log }
+import ../page_helpers { map_cell, open_log, plan_figures, text_of }
 import ../plain
 import ../rules/destinations { Destination }
 import ../rules/invent { invent }
-import ../rules/sample_logs { log_of, route_code, rows_for_routes, small_rows }
+import ../rules/sample_logs { checkout_rows, log_of, route_code, rows_for_routes, small_rows }
 
 with test_tabs
 
@@ -25,6 +25,15 @@ test "clicking routes narrows the figures, and clicking them again widens them" 
   tab.click("Show everything")
   expect tab.texts(css(".summary .figure")) == plain.headline_figures(searches)
   expect tab.attribute("Miami", "aria-pressed") == "false"
+}
+
+test "picking all ten routes is a focus of its own, with a fresh page's figures" {
+  tab = open_tab("/")
+  for route in Destination.all { tab.click(route.city) }
+  expect text_of(tab, ".focus-bar p") == "10 routes, any day"
+  expect not tab.is_disabled("Show everything")
+  expect tab.texts(css(".summary .figure"))[..3] == ["9.5%", "4.2%", "86.3%"]
+  expect plan_figures(tab) == ["112.6", "74.1", "600"]
 }
 
 test "each route has its own share of rises" {
@@ -86,6 +95,26 @@ test "the worst week is one click away, and then has the share that its button g
   tab.click(css(".hot-spots button:first-of-type"))
   expect tab.texts(css(".focus-bar p")) == [place]
   expect tab.texts(css(".summary .figure"))[0] == figure
+}
+
+test "worst weeks that tie go by route and then by day, and 99 checkouts are too few" {
+  rows = [
+    ("SFO-SEA", 30, 25, 75),
+    ("MIA-BOS", 10, 25, 75),
+    ("JFK-LAX", 59, 25, 75),
+    ("ATL-ORD", 3, 25, 75),
+    ("LAX-JFK", 10, 50, 49),
+  ].flat_map(((route, day, rises, held)) => {
+    checkout_rows(rises, "230", day, route: route) + checkout_rows(held, "200", day, route: route)
+  })
+
+  tab = open_tab("/")
+  open_log(tab, log_of(rows))
+  expect tab.texts(css(".hot-spots button")) == [
+    "ATL-ORD, 0–6 days out 25.0%",
+    "JFK-LAX, 53–59 days out 25.0%",
+    "MIA-BOS, 4–10 days out 25.0%",
+  ]
 }
 
 test "a log that's too thin for worst weeks says so" {
