@@ -2,9 +2,11 @@
 // that are in focus.
 import ./dashboard
 import ./rules/budget { read_budget }
+import ./rules/checks { useful_checks, wanted_checks }
 import ./rules/minimum { Minimum, is_last_minute }
 import ./rules/plan { Plan, Ranking, interval_for }
-import ./rules/risk { count_unknown, in_surprises, risks, useful_checks, wanted_checks }
+import ./rules/risk { count_unknown, risks }
+import ./rules/worth { in_surprises }
 
 pub var typed_budget = "600"
 pub var minimum = Minimum.no_minimum

@@ -1,8 +1,7 @@
 // Counting the rows of a search log, and turning those that are used into the page's searches.
 import ./log_row { Entry, Fault, Verdict }
 import ./network { RouteName, most_routes }
-import ./risk { DateCount }
-import ./search { Search }
+import ./search { DateCount, Search }
 
 const most_listed = 20
 

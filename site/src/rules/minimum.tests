@@ -1,7 +1,9 @@
+import ./checks { useful_checks, wanted_checks }
 import ./focus { Days, Focus }
 import ./network { DaysOut, Route, fare_count, fare_id }
 import ./plan { Plan, Ranking, interval_for }
-import ./risk { Risk, in_surprises, useful_checks, wanted_checks }
+import ./risk { Risk }
+import ./worth { in_surprises }
 
 expect Minimum.all.map(minimum => interval_for(minimum.checks))
   == [24, 12, 8, 6, 4, 2, 1].map(hours => 60 * hours)

@@ -1,7 +1,7 @@
 // Dividing a daily budget of price checks. One check prices one fare again.
+import ./checks { Check, most_checks, stays_hourly }
 import ./focus { Focus }
 import ./network { day_of, fare_count, minutes_a_day, route_of }
-import ./risk { Check, most_checks, stays_hourly }
 
 // Required checks are bought in rounds, one for each fare, so a budget that can't cover them all is
 // shared evenly. All the other checks are in one last round.

@@ -1,6 +1,8 @@
+import ./checks { useful_checks }
 import ./focus { Days }
-import ./risk { Risk, in_surprises, useful_checks }
+import ./risk { Risk }
 import ./samples { washington }
+import ./worth { in_surprises }
 
 fn sample() -> Ranking {
   Ranking([

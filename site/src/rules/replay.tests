@@ -1,7 +1,9 @@
+import ./checks { useful_checks }
 import ./invent { days_logged, invent }
 import ./plan { Plan, Ranking }
-import ./risk { in_surprises, risks, useful_checks }
+import ./risk { risks }
 import ./survey { Survey }
+import ./worth { in_surprises }
 
 test "a plan with no checks replays the searches as they were" {
   intervals = Plan(Ranking([]), 0).intervals()

@@ -16,6 +16,11 @@ test "for a fare that seldom rises, halving the interval halves the surprises" {
   expect risk.surprises_with(3).is_near(0.25, 0.0001)
 }
 
+test "a fare that nearly always rises is taken to do so every half hour" {
+  expect Risk(97, 100, 1, 28).pace < 48.0
+  expect [98, 100].map(rises => Risk(rises, 100, 1, 28).pace) == [48.0, 48.0]
+}
+
 test "neither drops nor unknown quotes change a fare's risk" {
   rises = [moved(30), moved(30)]
   usual = risks(Survey(rises + [moved(0), moved(0)]), 28)
@@ -24,36 +29,9 @@ test "neither drops nor unknown quotes change a fare's risk" {
   expect risks(Survey(rises + [moved(0), moved(0), left(), left()]), 28) == usual
 }
 
-test "no check is useful where no rise was seen" {
-  expect useful_checks(risks(Survey([left(), moved(0), moved(-20)]), 28), 28).is_empty()
-}
-
-test "each check avoids less than the last, and together no more than there was" (
-  rises: u16,
-  others: u16,
-) {
-  risk = Risk(rises, Int(rises) + others, 3, 28)
-  worths = useful_checks([risk], 28).map(check => check.worth)
-  expect worths.reversed().is_sorted()
-  expect in_surprises(worths.sum(), 28) <= risk.surprises
-}
-
 test "surprises a day are over the dates that were logged" {
   counted = Survey([moved(30), moved(30), moved(0)])
   for (dates, surprises) in [(1, 2.0 / 3.0), (2, 1.0 / 3.0), (400, 1.0 / 600.0)] {
     expect risks(counted, dates)[fare_id(london, 10)].surprises.is_near(surprises, 0.000000001)
   }
-}
-
-type Dates = Int where 1 <= it <= 2_000_000
-
-test "however long the log, one rise makes all of a fare's checks worth their estimate" (
-  dates: Dates,
-  others: u16,
-) {
-  risk = Risk(1, Int(others) + 1, 9, dates)
-  checks = useful_checks([risk], dates)
-  expect checks.size == 23
-  expect in_surprises(checks.sum(check => check.worth), dates)
-    .is_near(risk.surprises - risk.surprises_with(23), 0.003 * risk.surprises)
 }

@@ -4,8 +4,10 @@ import csv
 import ./focus { Days }
 import ./network { FareId, Route, RouteName, day_of, fare_count, fare_id, minutes_a_day, route_of }
 import ./plan { Plan, checks_made, interval_for, spaces_evenly }
-import ./risk { DateCount, in_surprises, pooled_checkouts }
+import ./risk { pooled_checkouts }
+import ./search { DateCount }
 import ./survey { Survey }
+import ./worth { in_surprises }
 
 // `checks` and `avoided` are for a day, over all of the line's fares.
 pub data Line { route: Route, days: Days, minutes: Int, checks: Int, avoided: Int }

@@ -1,7 +1,7 @@
 import csv
+import ./checks { Check }
 import ./destinations { Destination, invented_routes }
 import ./plan { Ranking }
-import ./risk { Check }
 
 // Each fare gets a check for each time that it's named, and each check avoids half a surprise.
 fn plan_for(fares: [Int]) -> Plan {

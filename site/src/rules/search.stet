@@ -26,6 +26,9 @@ pub data Search {
   checkout: Checkout? = none,
 }
 
+// How many dates the searches were made on. Every figure "a day" is over these.
+pub type DateCount = Int where it >= 1
+
 pub type Outcome = rose | dropped | held | unknown
 
 pub fn Checkout.fare(self) -> Int { @final_price - @bags - @seats - @exchange }

@@ -1,12 +1,13 @@
 // What mustn't sway the plan, tried all the way from the searches to the schedule that's
 // downloaded.
+import ./checks { wanted_checks }
 import ./destinations { invented_routes }
 import ./focus { Focus }
 import ./invent { invent }
 import ./minimum { Minimum }
 import ./network { fare_id }
 import ./plan { Plan, Ranking }
-import ./risk { risks, wanted_checks }
+import ./risk { risks }
 import ./samples { billed, left, london, miami, moved }
 import ./schedule { schedule, to_csv }
 import ./search { Checkout, Search }

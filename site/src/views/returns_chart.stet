@@ -1,8 +1,8 @@
 // What other budgets would avoid, with the plan beside an even spread.
 import ../dashboard
 import ../planner
-import ../rules/risk { in_surprises }
 import ../rules/words { tenths }
+import ../rules/worth { in_surprises }
 import ./chart { Chart, Spot, fine_scale_for, scale_for, tall_plot }
 
 const samples = 50

@@ -1,9 +1,11 @@
 // What a minimum promises, all the way from the fares' risks to their intervals.
+import ../checks { Check, stays_hourly, wanted_checks }
 import ../focus { Focus }
 import ../minimum { Minimum }
 import ../network { DaysOut, FareId, Route, RouteCount, day_of, fare_count, fare_id, route_of }
 import ../plan { Plan, Ranking, spaces_evenly }
-import ../risk { Check, DateCount, Risk, stays_hourly, wanted_checks }
+import ../risk { Risk }
+import ../search { DateCount }
 
 table promised_hours(minimum: Minimum) -> Int {
   :no_minimum   => 24

@@ -1,0 +1,31 @@
+import ./risk { risks }
+import ./samples { left, moved }
+import ./survey { Survey }
+import ./worth { in_surprises }
+
+test "no check is useful where no rise was seen" {
+  expect useful_checks(risks(Survey([left(), moved(0), moved(-20)]), 28), 28).is_empty()
+}
+
+test "each check avoids less than the last, and together no more than there was" (
+  rises: u16,
+  others: u16,
+) {
+  risk = Risk(rises, Int(rises) + others, 3, 28)
+  worths = useful_checks([risk], 28).map(check => check.worth)
+  expect worths.reversed().is_sorted()
+  expect in_surprises(worths.sum(), 28) <= risk.surprises
+}
+
+type Dates = Int where 1 <= it <= 2_000_000
+
+test "however long the log, one rise makes all of a fare's checks worth their estimate" (
+  dates: Dates,
+  others: u16,
+) {
+  risk = Risk(1, Int(others) + 1, 9, dates)
+  checks = useful_checks([risk], dates)
+  expect checks.size == 23
+  expect in_surprises(checks.sum(check => check.worth), dates)
+    .is_near(risk.surprises - risk.surprises_with(23), 0.003 * risk.surprises)
+}
