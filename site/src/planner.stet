@@ -5,7 +5,7 @@ import ./rules/budget { read_budget }
 import ./rules/checks { useful_checks, wanted_checks }
 import ./rules/minimum { Minimum, is_last_minute }
 import ./rules/plan { Plan, Ranking, interval_for }
-import ./rules/risk { count_unknown, risks }
+import ./rules/risk { risks }
 import ./rules/worth { in_surprises }
 
 pub var typed_budget = "600"
@@ -38,7 +38,7 @@ pub live longest_wait =
   dashboard.fares.filter(is_last_minute).map(fare => interval_for(@plan.checks[fare])).max()
 
 pub live surprises_today = dashboard.fares.sum(fare => @all_risks[fare].surprises)
-pub live unknown_fares = count_unknown(dashboard.survey, dashboard.fares)
+pub live unknown_fares = dashboard.survey.count_unknown(dashboard.fares)
 pub live known_fares = dashboard.fares.size - @unknown_fares
 pub live is_known = @known_fares > 0
 

@@ -2,9 +2,9 @@
 //
 // A surprise is a checkout that meets a rise. The model is that rises come at random at a steady
 // pace, and that shoppers arrive evenly between two refreshes.
-import ./network { FareId, day_of, fare_count }
-import ./search { DateCount, Search }
-import ./survey { Survey, is_pooled_with, pool_around }
+import ./network { day_of, fare_count }
+import ./search { DateCount }
+import ./survey { Survey, pool_around, pooled_checkouts, pooled_rises }
 
 // `surprises` is how many a day there are with only the daily reload, and `pace` is how many times
 // a day the fare rises.
@@ -20,17 +20,10 @@ pub fn Risk.new(rises: Int, checkouts: Int, fares_pooled: Int, dates: DateCount)
   }
 }
 
-// All that a fare's risk may depend on is the rises and the checkouts in its pool.
-pub spec fn pooled_rises(searches: [Search], fare: FareId) -> Int {
-  searches.count(it => is_pooled_with(it, fare) and it.outcome() == :rose)
-}
-
-pub spec fn pooled_checkouts(searches: [Search], fare: FareId) -> Int {
-  searches.count(it => is_pooled_with(it, fare) and it.checkout is not none)
-}
-
 pub fn risks(counted: Survey, dates: DateCount) -> List<Risk> {
   claim result.size == fare_count
+
+  // All that a fare's risk may depend on is the rises and the checkouts in its pool.
   claim every fare in 0..fare_count {
     identical(
       result[fare],
@@ -49,13 +42,6 @@ pub fn risks(counted: Survey, dates: DateCount) -> List<Risk> {
     prove pool.checkouts() == pooled_checkouts(counted.searches, fare)
     Risk(pool.rises, pool.checkouts(), pool_around(day_of(fare)).size(), dates)
   })
-}
-
-// With no checkout in a fare's pool, its risk of zero means that nothing is known.
-pub fn count_unknown(counted: Survey, fares: [FareId]) -> Size {
-  claim result == fares.count(fare => pooled_checkouts(counted.searches, fare) == 0)
-
-  fares.count(fare => counted.pooled(fare).checkouts() == 0)
 }
 
 // The surprises a day that are left once the fare gets this many evenly spaced checks.

@@ -4,9 +4,8 @@ import csv
 import ./focus { Days }
 import ./network { FareId, Route, RouteName, day_of, fare_count, fare_id, minutes_a_day, route_of }
 import ./plan { Plan, checks_made, interval_for, spaces_evenly }
-import ./risk { pooled_checkouts }
 import ./search { DateCount }
-import ./survey { Survey }
+import ./survey { Survey, pooled_checkouts }
 import ./worth { in_surprises }
 
 // `checks` and `avoided` are for a day, over all of the line's fares.
@@ -104,18 +103,18 @@ fn Line.joined(self, next: Line) -> Line {
   }
 }
 
-// The surprises that the line avoids in a day. A minimum can give checks to fares with no checkouts
-// nearby, and what those avoid is unknown.
+// The surprises that the line avoids in a day. A minimum can give checks to unknown fares, and
+// what those avoid is unknown too.
 pub fn Line.estimate(self, counted: Survey, dates: DateCount) -> F64? {
-  spec is_unknown = every day in @days.first..@days.last + 1 {
+  spec are_all_unknown = every day in @days.first..@days.last + 1 {
     pooled_checkouts(counted.searches, fare_id(@route, day)) == 0
   }
 
-  claim (result is none) == (@avoided == 0 and is_unknown)
+  claim (result is none) == (@avoided == 0 and are_all_unknown)
 
   if @avoided != 0 { return in_surprises(@avoided, dates) }
   for day in @days.first..=@days.last {
-    if counted.pooled(fare_id(@route, day)).checkouts() > 0 { return 0.0 }
+    if not counted.is_unknown(fare_id(@route, day)) { return 0.0 }
   }
 
   none

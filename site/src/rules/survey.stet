@@ -87,8 +87,29 @@ pub spec fn is_pooled_with(search: Search, fare: FareId) -> Bool {
   search.route == route_of(fare) and pool_around(day_of(fare)).has(search.days_out)
 }
 
+pub spec fn pooled_rises(searches: [Search], fare: FareId) -> Int {
+  searches.count(it => is_pooled_with(it, fare) and it.outcome() == :rose)
+}
+
+pub spec fn pooled_checkouts(searches: [Search], fare: FareId) -> Int {
+  searches.count(it => is_pooled_with(it, fare) and it.checkout is not none)
+}
+
 pub fn Survey.pooled(self, fare: FareId) -> Tally {
   claim result.describes(@searches, it => is_pooled_with(it, fare))
 
   @over(route_of(fare), pool_around(day_of(fare)))
+}
+
+// Nothing is known of a fare with no checkout in its pool, which isn't the same as having no rises.
+pub fn Survey.is_unknown(self, fare: FareId) -> Bool {
+  claim result == (pooled_checkouts(@searches, fare) == 0)
+
+  @pooled(fare).checkouts() == 0
+}
+
+pub fn Survey.count_unknown(self, fares: [FareId]) -> Size {
+  claim result == fares.count(fare => pooled_checkouts(@searches, fare) == 0)
+
+  fares.count(fare => @is_unknown(fare))
 }

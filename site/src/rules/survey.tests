@@ -16,6 +16,11 @@ test "a pool stays on its own route, and within the days on sale" {
   expect pool_around(30) == Days { first: 27, last: 33 }
 }
 
+test "a fare is unknown unless its pool has a checkout, whatever the fare did there" {
+  expect [3, 4].map(day => sample().is_unknown(fare_id(miami, day))) == [false, true]
+  expect sample().is_unknown(fare_id(denver, 1))
+}
+
 test "a day is counted over the picked routes" {
   expect sample().on_day(Focus {}, 1) == Tally { rises: 1, unknown: 1, cents_up: 2000 }
   expect sample().on_day(Focus { picked: [denver] }, 1) == Tally { unknown: 1 }

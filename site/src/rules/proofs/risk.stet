@@ -1,8 +1,8 @@
 // What can't sway a fare's risk: unknown quotes, drops, bags, seats and currency.
 import ../network { FareId, fare_count }
-import ../risk { pooled_checkouts, pooled_rises, risks }
+import ../risk { risks }
 import ../search { DateCount, Search }
-import ../survey { Survey }
+import ../survey { Survey, pooled_checkouts, pooled_rises }
 
 // However many shoppers leave before checkout, and wherever they do, every risk over the same
 // number of dates stays as it was.
