@@ -84,7 +84,7 @@ view FocusBar() {
     <p role="status">{focus_title(dashboard.focus, dashboard.routes)}</p>
     <a class="wide-only" href="#plan">
       if planner.avoided is some(avoided) {
-        "{planner.plan.checks.sum().with_noun("check", "checks")} a day would avoid {tenths(avoided)} surprises"
+        "{planner.checks_used.with_noun("check", "checks")} a day would avoid {tenths(avoided)} surprises"
       } else {
         "What checks would avoid is unknown"
       }

@@ -30,7 +30,7 @@ pub live ranking = if @minimum == :no_minimum {
 }
 
 pub live plan = Plan(@ranking, @budget.checks())
-
+pub live checks_used = @plan.checks_used()
 pub live required_checks = @ranking.required()
 
 // The most minutes between two refreshes of a last-minute fare, if any is in focus.
@@ -43,23 +43,23 @@ pub live known_fares = dashboard.fares.size - @unknown_fares
 pub live is_known = @known_fares > 0
 
 // The estimates leave out the unknown fares, and are none if that leaves nothing.
-pub live avoided = if_known(@plan.avoided.sum())
+pub live avoided = if_known(@plan.worth.sum())
 
 pub live avoided_evenly =
   spread_evenly(@plan.budget).map(parts => in_surprises(parts, dashboard.dates))
 
 // How many fewer surprises the plan avoids than it would with no minimum. A plan with no checks is
 // the same plan either way, even if its fares are unknown.
-pub live minimum_cost: F64? = if @plan.checks.sum() == 0 {
+pub live minimum_cost: F64? = if @checks_used == 0 {
   0.0
 } else {
-  if_known(@worst_first.avoided_with(@plan.budget) - @plan.avoided.sum())
+  if_known(@worst_first.worth_of_best(@plan.budget) - @plan.worth.sum())
 }
 
 // What a budget avoids if it's all shared among the known fares. A check on an unknown one would
 // count as avoiding nothing, which would flatter the plan.
 pub fn spread_evenly(checks: Size) -> Int? {
-  if @is_known { @worst_first.avoided_evenly(checks, @known_fares) } else { none }
+  if @is_known { @worst_first.worth_spread_evenly(checks, @known_fares) } else { none }
 }
 
 fn if_known(parts: Int) -> F64? {

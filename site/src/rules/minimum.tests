@@ -68,7 +68,7 @@ test "no other split that meets the minimum avoids more, and none beats having n
   plan = Plan(Ranking(wanted_checks(by_fare, 28, minimum, 1)).within(focus), budget)
 
   // Each of up to 58 checks is rounded to the nearest millionth.
-  expect in_surprises(plan.avoided.sum(), 28)
+  expect in_surprises(plan.worth.sum(), 28)
     .is_near(by_fare.sum(risk => risk.surprises) - least_left, 0.00003)
-  expect plan.avoided.sum() <= Ranking(useful_checks(by_fare, 28)).avoided_with(budget)
+  expect plan.worth.sum() <= Ranking(useful_checks(by_fare, 28)).worth_of_best(budget)
 }

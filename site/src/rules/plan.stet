@@ -60,11 +60,11 @@ pub fn Ranking.best(self, budget: Size) -> [Check] {
   @checks.first_items(budget)
 }
 
-pub fn Ranking.avoided_with(self, budget: Size) -> Int { @best(budget).sum(check => check.worth) }
+pub fn Ranking.worth_of_best(self, budget: Size) -> Int { @best(budget).sum(check => check.worth) }
 
-// What the budget would avoid if this many fares all got an equal part of it. Where it doesn't
+// What the budget would be worth if this many fares all got an equal part of it. Where it doesn't
 // divide exactly, this is the average over which fares get the odd checks, rounded up.
-pub fn Ranking.avoided_evenly(self, budget: Size, fares: Int) -> Int {
+pub fn Ranking.worth_spread_evenly(self, budget: Size, fares: Int) -> Int {
   require fares > 0
 
   // However thinly a budget is spread, what it avoids isn't rounded away.
@@ -76,13 +76,13 @@ pub fn Ranking.avoided_evenly(self, budget: Size, fares: Int) -> Int {
   whole_rounds + (next_round * odd_checks).ceil_div(fares)
 }
 
-// `checks` has each fare's checks a day, and `avoided` has what they avoid.
+// `checks` has each fare's checks a day, and `worth` has what they're worth together.
 pub type Plan {
   pub readonly budget: Size,
   pub readonly checks: List<Size>,
-  pub readonly avoided: List<Int>,
+  pub readonly worth: List<Int>,
 }
-  claim @checks.size == fare_count and @avoided.size == fare_count
+  claim @checks.size == fare_count and @worth.size == fare_count
   claim @checks.sum() <= @budget
   claim every checks in @checks { checks <= most_checks }
 
@@ -97,20 +97,22 @@ pub fn Plan.new(ranking: Ranking, budget: Size) -> Plan {
 
   // A fare is credited with what its own checks avoid.
   claim every fare in 0..fare_count {
-    result.avoided[fare]
+    result.worth[fare]
       == ranking.best(budget).sum(check => if check.fare == fare { check.worth } else { 0 })
   }
 
-  claim result.avoided.sum() == ranking.avoided_with(budget)
+  claim result.worth.sum() == ranking.worth_of_best(budget)
 
-  var checks = List<Size>.filled(fare_count, 0), avoided = List.filled(fare_count, 0)
+  var checks = List<Size>.filled(fare_count, 0), worth = List.filled(fare_count, 0)
   for check in ranking.best(budget) {
     checks[check.fare] += 1
-    avoided[check.fare] += check.worth
+    worth[check.fare] += check.worth
   }
 
-  Plan { budget, checks, avoided }
+  Plan { budget, checks, worth }
 }
+
+pub fn Plan.checks_used(self) -> Int { @checks.sum() }
 
 // The minutes between refreshes for each fare.
 pub fn Plan.intervals(self) -> List<Int> {

@@ -17,7 +17,7 @@ fn sample() -> Ranking {
 test "a budget goes to the checks that avoid the most" {
   plan = Plan(sample(), 3)
   expect (plan.checks[0], plan.checks[1], plan.checks[61]) == (1, 2, 0)
-  expect (plan.avoided[0], plan.avoided[1]) == (40, 120)
+  expect (plan.worth[0], plan.worth[1]) == (40, 120)
   expect plan.intervals()[..3] == [720, 480, 1440]
 }
 
@@ -33,7 +33,7 @@ test "a budget stays with the fares in focus" {
 }
 
 test "an even spread gives every fare a check before any gets two" {
-  expect [0, 1, 3, 4, 6, 60].map(budget => sample().avoided_evenly(budget, 3))
+  expect [0, 1, 3, 4, 6, 60].map(budget => sample().worth_spread_evenly(budget, 3))
     == [0, 50, 150, 164, 190, 190]
 }
 
@@ -60,7 +60,7 @@ test "no other way of dividing a budget among three fares avoids more" (
     }
   }
 
-  avoided = in_surprises(Plan(Ranking(useful_checks(fares, 28)), budget).avoided.sum(), 28)
+  avoided = in_surprises(Plan(Ranking(useful_checks(fares, 28)), budget).worth.sum(), 28)
   expect avoided.is_near(fares.sum(risk => risk.surprises) - least_left, 0.00001)
 }
 
@@ -79,7 +79,7 @@ test "each fare is credited with what its interval avoids, and is refreshed at m
     expect intervals[fare] >= 60
 
     // Each of up to 23 checks is rounded to the nearest millionth.
-    expect in_surprises(plan.avoided[fare], 28)
+    expect in_surprises(plan.worth[fare], 28)
       .is_near(risk.surprises - risk.surprises_with(made), 0.000012)
   }
 }

@@ -20,6 +20,6 @@ test "the estimate of surprises avoided is within 6% of what a replay finds" {
     plan = Plan(ranking, budget)
     after = Trial { seed, focus: Focus {}, intervals: plan.intervals() }.run()
     avoided = F64(tally(searches).rises - after.rises) / F64(days_logged)
-    expect in_surprises(plan.avoided.sum(), days_logged).is_near(avoided, 0.06 * avoided)
+    expect in_surprises(plan.worth.sum(), days_logged).is_near(avoided, 0.06 * avoided)
   }
 }

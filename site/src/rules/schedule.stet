@@ -8,8 +8,8 @@ import ./search { DateCount }
 import ./survey { Survey, pooled_checkouts }
 import ./worth { in_surprises }
 
-// `checks` and `avoided` are for a day, over all of the line's fares.
-pub data Line { route: Route, days: Days, minutes: Int, checks: Int, avoided: Int }
+// `checks` and `worth` are for a day, over all of the line's fares.
+pub data Line { route: Route, days: Days, minutes: Int, checks: Int, worth: Int }
 
 // When each of the line's fares is checked, in minutes after its daily reload.
 fn Line.check_times(self) -> List<Int> {
@@ -37,7 +37,7 @@ spec fn Line.follows(self, plan: Plan) -> Bool {
   (from, to) = (fare_id(@route, @days.first), fare_id(@route, @days.last) + 1)
   (every fare in from..to { spaces_evenly(@minutes, plan.checks[fare]) })
     and @checks == plan.checks[from..to].sum()
-    and @avoided == plan.avoided[from..to].sum()
+    and @worth == plan.worth[from..to].sum()
 }
 
 pub fn schedule(plan: Plan) -> List<Line> {
@@ -75,7 +75,7 @@ pub fn schedule(plan: Plan) -> List<Line> {
       days,
       minutes: interval_for(checks),
       checks,
-      avoided: plan.avoided[fare],
+      worth: plan.worth[fare],
     }
 
     if lines.last() is some(last) and last.leads_into(next) {
@@ -99,7 +99,7 @@ fn Line.joined(self, next: Line) -> Line {
     ..self,
     days: Days { first: @days.first, last: next.days.last },
     checks: @checks + next.checks,
-    avoided: @avoided + next.avoided,
+    worth: @worth + next.worth,
   }
 }
 
@@ -110,9 +110,9 @@ pub fn Line.estimate(self, counted: Survey, dates: DateCount) -> F64? {
     pooled_checkouts(counted.searches, fare_id(@route, day)) == 0
   }
 
-  claim (result is none) == (@avoided == 0 and are_all_unknown)
+  claim (result is none) == (@worth == 0 and are_all_unknown)
 
-  if @avoided != 0 { return in_surprises(@avoided, dates) }
+  if @worth != 0 { return in_surprises(@worth, dates) }
   for day in @days.first..=@days.last {
     if not counted.is_unknown(fare_id(@route, day)) { return 0.0 }
   }

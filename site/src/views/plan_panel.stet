@@ -68,8 +68,7 @@ view BudgetField() {
 }
 
 view PlanFigures() {
-  live spent = planner.plan.checks.sum()
-  live spare = planner.plan.budget - @spent
+  live spare = planner.plan.budget - planner.checks_used
 
   <Figure kind="planned" label="Surprises avoided" figure={tenths(planner.avoided)}>
     if planner.avoided is some(avoided) {
@@ -91,7 +90,7 @@ view PlanFigures() {
       ", spread over {planner.known_fares.with_noun("fare", "fares")} with checkouts nearby"
     }
   </Figure>
-  <Figure kind="planned" label="Checks used" figure={@spent.with_commas()}>
+  <Figure kind="planned" label="Checks used" figure={planner.checks_used.with_commas()}>
     "of {planner.plan.budget.with_commas()}"
     if @spare > 0 {
       ". No fare is checked more than hourly, or "

@@ -10,19 +10,20 @@ const another = 100
 
 // The chart runs to `usual_end` checks, or further if the plan does, or less if fewer are useful.
 pub view ReturnsChart(usual_end: Size) {
-  live spent = planner.plan.checks.sum()
-  live x_scale = scale_for(F64(min(max(usual_end, @spent), planner.ranking.checks.size)))
+  live x_scale =
+    scale_for(F64(min(max(usual_end, planner.checks_used), planner.ranking.checks.size)))
   live y_scale = fine_scale_for(planner.surprises_today)
   live budgets = List.filled_by(samples + 1, i => i * @x_scale.end() / samples)
 
   // The plan's line turns sharply at the budget that just meets the minimum.
   live turn = [planner.required_checks].filter(budget => 0 < budget < @x_scale.end())
   live planned =
-    (@budgets + @turn).sorted().map(budget => spot(budget, planner.ranking.avoided_with(budget)))
+    (@budgets + @turn).sorted().map(budget => spot(budget, planner.ranking.worth_of_best(budget)))
   live evenly = @budgets.filter_map(budget => spot(budget, try planner.spread_evenly(budget)))
-  live chosen = spot(@spent, planner.plan.avoided.sum())
+  live chosen = spot(planner.checks_used, planner.plan.worth.sum())
   live ceiling = @y_scale.place(planner.surprises_today)
-  live gain = planner.ranking.avoided_with(@spent + another) - planner.plan.avoided.sum()
+  live gain =
+    planner.ranking.worth_of_best(planner.checks_used + another) - planner.plan.worth.sum()
 
   fn spot(budget: Int, avoided: Int) -> Spot {
     Spot {
@@ -41,7 +42,7 @@ pub view ReturnsChart(usual_end: Size) {
           "No rises were seen here, but what checks would avoid is unknown for {planner.unknown_fares.with_noun("fare", "fares")}."
         } else if planner.worst_first.checks.is_empty() {
           "No rises were seen here, so there's nothing to avoid."
-        } else if @gain == 0 and @spent < planner.required_checks {
+        } else if @gain == 0 and planner.checks_used < planner.required_checks {
           "The next checks would go to the minimum, for fares with no rise seen nearby."
         } else if @gain == 0 {
           "Every fare here with rises is already refreshed hourly."
