@@ -1,8 +1,7 @@
 // What other budgets would avoid, with the plan beside an even spread.
-import ../dashboard
 import ../planner
+import ../rules/estimator { Outlook }
 import ../rules/words { tenths }
-import ../rules/worth { in_surprises }
 import ./chart { Chart, Spot, fine_scale_for, scale_for, tall_plot }
 
 const samples = 50
@@ -10,46 +9,26 @@ const another = 100
 
 // The chart runs to `usual_end` checks, or further if the plan does, or less if fewer are useful.
 pub view ReturnsChart(usual_end: Size) {
-  live x_scale =
-    scale_for(F64(min(max(usual_end, planner.checks_used), planner.ranking.checks.size)))
+  live x_scale = scale_for(F64(min(max(usual_end, planner.checks_used), planner.most_checks_used)))
   live y_scale = fine_scale_for(planner.surprises_today)
   live budgets = List.filled_by(samples + 1, i => i * @x_scale.end() / samples)
 
   // The plan's line turns sharply at the budget that just meets the minimum.
   live turn = [planner.required_checks].filter(budget => 0 < budget < @x_scale.end())
   live planned =
-    (@budgets + @turn).sorted().map(budget => spot(budget, planner.ranking.worth_of_best(budget)))
-  live evenly = @budgets.filter_map(budget => spot(budget, try planner.spread_evenly(budget)))
-  live chosen = spot(planner.checks_used, planner.plan.worth.sum())
+    (@budgets + @turn).sorted().filter_map(budget => spot(budget, planner.avoided_with(budget)))
+  live evenly = @budgets.filter_map(budget => spot(budget, planner.avoided_evenly_with(budget)))
   live ceiling = @y_scale.place(planner.surprises_today)
-  live gain =
-    planner.ranking.worth_of_best(planner.checks_used + another) - planner.plan.worth.sum()
+  live outlook = planner.outlook(another)
 
-  fn spot(budget: Int, avoided: Int) -> Spot {
-    Spot {
-      x: @x_scale.place(F64(budget)),
-      y: @y_scale.place(in_surprises(avoided, dashboard.dates)),
-    }
+  fn spot(budget: Int, avoided: F64?) -> Spot? {
+    Spot { x: @x_scale.place(F64(budget)), y: @y_scale.place(try avoided) }
   }
 
   <section class="panel returns">
     <hgroup>
       <h3>"Surprises avoided a day, by budget"</h3>
-      <p class="finding">
-        if not planner.is_known {
-          "Nobody reached checkout here, so what checks would avoid is unknown."
-        } else if planner.worst_first.checks.is_empty() and planner.unknown_fares > 0 {
-          "No rises were seen here, but what checks would avoid is unknown for {planner.unknown_fares.with_noun("fare", "fares")}."
-        } else if planner.worst_first.checks.is_empty() {
-          "No rises were seen here, so there's nothing to avoid."
-        } else if @gain == 0 and planner.checks_used < planner.required_checks {
-          "The next checks would go to the minimum, for fares with no rise seen nearby."
-        } else if @gain == 0 {
-          "Every fare here with rises is already refreshed hourly."
-        } else {
-          "Another {another} checks would avoid {tenths(in_surprises(@gain, dashboard.dates))} more a day."
-        }
-      </p>
+      <p class="finding">{finding(@outlook)}</p>
     </hgroup>
     <Chart
       plot={tall_plot}
@@ -58,7 +37,7 @@ pub view ReturnsChart(usual_end: Size) {
       x_ticks={@x_scale.ticks()}
       y_ticks={@y_scale.ticks()}
     >
-      if planner.is_known {
+      if spot(planner.checks_used, planner.avoided) is some(chosen) {
         <path
           class="ceiling"
           d={tall_plot.path([Spot { x: 0.0, y: @ceiling }, Spot { x: 1.0, y: @ceiling }])}
@@ -66,8 +45,8 @@ pub view ReturnsChart(usual_end: Size) {
         <path class="lead" d={tall_plot.path(@planned + @evenly.reversed())}/>
         <path class="evenly" d={tall_plot.path(@evenly)}/>
         <path class="best" d={tall_plot.path(@planned)}/>
-        <path class="plumb" d={tall_plot.path([Spot { ..@chosen, y: 0.0 }, @chosen])}/>
-        <circle cx={tall_plot.x(@chosen.x)} cy={tall_plot.y(@chosen.y)} r="5"/>
+        <path class="plumb" d={tall_plot.path([Spot { ..chosen, y: 0.0 }, chosen])}/>
+        <circle cx={tall_plot.x(chosen.x)} cy={tall_plot.y(chosen.y)} r="5"/>
       }
     </Chart>
     <p class="curve-key">
@@ -79,4 +58,16 @@ pub view ReturnsChart(usual_end: Size) {
       <span class="rose"><i class="swatch"></i>"All surprises"</span>
     </p>
   </section>
+}
+
+fn finding(outlook: Outlook) -> Text {
+  match outlook {
+    :unknown => "Nobody reached checkout here, so what checks would avoid is unknown."
+    :no_rises(0) => "No rises were seen here, so there's nothing to avoid."
+    :no_rises(unknown_fares) => "No rises were seen here, but what checks would avoid is unknown for {unknown_fares.with_noun("fare", "fares")}."
+    :gain(surprises) => "Another {another} checks would avoid {tenths(surprises)} more a day."
+    :minimum_comes_first =>
+      "The next checks would go to the minimum, for fares with no rise seen nearby."
+    :already_hourly => "Every fare here with rises is already refreshed hourly."
+  }
 }
