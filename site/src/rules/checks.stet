@@ -17,16 +17,9 @@ pub spec fn stays_hourly(checks: [Check]) -> Bool {
   every fare in 0..fare_count { checks.count(check => check.fare == fare) <= most_checks }
 }
 
-// Every check that would avoid anything. A fare's later checks are worth less than its earlier
-// ones.
-pub fn useful_checks(by_fare: [Risk], dates: DateCount) -> List<Check> {
-  claim stays_hourly(result)
-
-  wanted_checks(by_fare, dates, :no_minimum, 0)
-}
-
-// The useful checks, and any others that the minimum requires on a network of this many routes.
-pub fn wanted_checks(
+// Every check that would avoid anything, and any others that the minimum requires on a network of
+// this many routes. A fare's later checks are worth less than its earlier ones.
+pub fn checks_to_rank(
   by_fare: [Risk],
   dates: DateCount,
   minimum: Minimum,

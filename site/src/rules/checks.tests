@@ -1,10 +1,12 @@
+import ./network { most_routes }
 import ./risk { risks }
 import ./samples { left, moved }
 import ./survey { Survey }
 import ./worth { in_surprises }
 
 test "no check is useful where no rise was seen" {
-  expect useful_checks(risks(Survey([left(), moved(0), moved(-20)]), 28), 28).is_empty()
+  by_fare = risks(Survey([left(), moved(0), moved(-20)]), 28)
+  expect checks_to_rank(by_fare, 28, :no_minimum, most_routes).is_empty()
 }
 
 test "each check avoids less than the last, and together no more than there was" (
@@ -12,7 +14,7 @@ test "each check avoids less than the last, and together no more than there was"
   others: u16,
 ) {
   risk = Risk(rises, Int(rises) + others, 3, 28)
-  worths = useful_checks([risk], 28).map(check => check.worth)
+  worths = checks_to_rank([risk], 28, :no_minimum, 1).map(check => check.worth)
   expect worths.reversed().is_sorted()
   expect in_surprises(worths.sum(), 28) <= risk.surprises
 }
@@ -24,7 +26,7 @@ test "however long the log, one rise makes all of a fare's checks worth their es
   others: u16,
 ) {
   risk = Risk(1, Int(others) + 1, 9, dates)
-  checks = useful_checks([risk], dates)
+  checks = checks_to_rank([risk], dates, :no_minimum, 1)
   expect checks.size == 23
   expect in_surprises(checks.sum(check => check.worth), dates)
     .is_near(risk.surprises - risk.surprises_with(23), 0.003 * risk.surprises)

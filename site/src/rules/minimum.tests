@@ -1,4 +1,4 @@
-import ./checks { useful_checks, wanted_checks }
+import ./checks { checks_to_rank }
 import ./focus { Days, Focus }
 import ./network { DaysOut, Route, fare_count, fare_id }
 import ./plan { Plan, Ranking, interval_for }
@@ -18,7 +18,7 @@ fn risks_of(rises: [(Route, DaysOut, Int)]) -> List<Risk> {
 // The first five days of each of two routes, where the worst fare isn't a last-minute one.
 fn sample_checks(minimum: Minimum, budget: Size, focus: Focus = Focus {}) -> List<Size> {
   by_fare = risks_of([(0, 1, 20), (0, 3, 200), (1, 2, 40)])
-  plan = Plan(Ranking(wanted_checks(by_fare, 28, minimum, 2)).within(focus), budget)
+  plan = Plan(Ranking(checks_to_rank(by_fare, 28, minimum, 2)).within(focus), budget)
   shown = plan.checks[..5] + plan.checks[60..65]
   expect shown.sum() == plan.checks.sum()
   shown
@@ -65,10 +65,11 @@ test "no other split that meets the minimum avoids more, and none beats having n
   }
 
   focus = Focus { days: Days { first: 1, last: 3 } }
-  plan = Plan(Ranking(wanted_checks(by_fare, 28, minimum, 1)).within(focus), budget)
+  plan = Plan(Ranking(checks_to_rank(by_fare, 28, minimum, 1)).within(focus), budget)
 
   // Each of up to 58 checks is rounded to the nearest millionth.
   expect in_surprises(plan.worth.sum(), 28)
     .is_near(by_fare.sum(risk => risk.surprises) - least_left, 0.00003)
-  expect plan.worth.sum() <= Ranking(useful_checks(by_fare, 28)).worth_of_best(budget)
+  expect plan.worth.sum()
+    <= Ranking(checks_to_rank(by_fare, 28, :no_minimum, 1)).worth_of_best(budget)
 }

@@ -1,5 +1,6 @@
-import ./checks { useful_checks }
+import ./checks { checks_to_rank }
 import ./focus { Days }
+import ./network { most_routes }
 import ./risk { Risk }
 import ./samples { washington }
 import ./worth { in_surprises }
@@ -41,6 +42,10 @@ test "an interval that doesn't divide the day is rounded up" {
   expect [0, 1, 6, 23].map(checks => interval_for(checks)) == [1440, 720, 206, 60]
 }
 
+fn plan_for(by_fare: [Risk], budget: Size) -> Plan {
+  Plan(Ranking(checks_to_rank(by_fare, 28, :no_minimum, most_routes)), budget)
+}
+
 type SmallBudget = Int where 0 <= it <= 12
 
 test "no other way of dividing a budget among three fares avoids more" (
@@ -60,7 +65,7 @@ test "no other way of dividing a budget among three fares avoids more" (
     }
   }
 
-  avoided = in_surprises(Plan(Ranking(useful_checks(fares, 28)), budget).worth.sum(), 28)
+  avoided = in_surprises(plan_for(fares, budget).worth.sum(), 28)
   expect avoided.is_near(fares.sum(risk => risk.surprises) - least_left, 0.00001)
 }
 
@@ -71,7 +76,7 @@ test "each fare is credited with what its interval avoids, and is refreshed at m
 ) {
   fares =
     counts.first_items(fare_count).map(((rises, others)) => Risk(rises, Int(rises) + others, 3, 28))
-  plan = Plan(Ranking(useful_checks(fares, 28)), budget)
+  plan = plan_for(fares, budget)
   intervals = plan.intervals()
   for fare, risk in fares {
     var made = 0

@@ -1,4 +1,5 @@
-import ./checks { useful_checks }
+import ./checks { checks_to_rank }
+import ./destinations { invented_routes }
 import ./invent { days_logged, invent }
 import ./plan { Plan, Ranking }
 import ./risk { risks }
@@ -15,7 +16,8 @@ test "the estimate of surprises avoided is within 6% of what a replay finds" {
   set_time_limit(120s)
   seed = each(1..=4)
   searches = invent(seed)
-  ranking = Ranking(useful_checks(risks(Survey(searches), days_logged), days_logged))
+  by_fare = risks(Survey(searches), days_logged)
+  ranking = Ranking(checks_to_rank(by_fare, days_logged, :no_minimum, invented_routes.size))
   for budget in [100, 600, 3000] {
     plan = Plan(ranking, budget)
     after = Trial { seed, focus: Focus {}, intervals: plan.intervals() }.run()

@@ -1,6 +1,6 @@
 // What mustn't sway the plan, tried all the way from the searches to the schedule that's
 // downloaded.
-import ./checks { wanted_checks }
+import ./checks { checks_to_rank }
 import ./destinations { invented_routes }
 import ./focus { Focus }
 import ./invent { invent }
@@ -14,7 +14,7 @@ import ./search { Checkout, Search }
 import ./survey { Survey }
 
 fn plan_from(searches: [Search], budget: Size, minimum: Minimum = :no_minimum) -> Plan {
-  checks = wanted_checks(risks(Survey(searches), 28), 28, minimum, invented_routes.size)
+  checks = checks_to_rank(risks(Survey(searches), 28), 28, minimum, invented_routes.size)
   Plan(Ranking(checks).within(Focus {}), budget)
 }
 

@@ -1,5 +1,5 @@
 // What a minimum promises, all the way from the fares' risks to their intervals.
-import ../checks { Check, stays_hourly, wanted_checks }
+import ../checks { Check, stays_hourly, checks_to_rank }
 import ../focus { Focus }
 import ../minimum { Minimum }
 import ../network { DaysOut, FareId, Route, RouteCount, day_of, fare_count, fare_id, route_of }
@@ -31,8 +31,8 @@ pub proof fn last_minute_fares_are_fresh(
 ) {
   require by_fare.size == fare_count
   require route < route_count, focus.has(route, day), day <= 2
-  claim if wanted_checks(by_fare, dates, minimum, route_count) returns wanted {
-    ranking = Ranking(wanted).within(focus)
+  claim if checks_to_rank(by_fare, dates, minimum, route_count) returns listed {
+    ranking = Ranking(listed).within(focus)
     if budget >= ranking.required() {
       if Plan(ranking, budget) returns plan {
         plan.intervals()[fare_id(route, day)] <= 60 * promised_hours(minimum)
@@ -42,9 +42,9 @@ pub proof fn last_minute_fares_are_fresh(
 
   fare = fare_id(route, day)
   last_minute_fares_are_owed(minimum, route_count, route, day)
-  if wanted_checks(by_fare, dates, minimum, route_count) returns wanted {
-    ranking_keeps_required_checks(wanted, focus, fare)
-    ranking = Ranking(wanted).within(focus)
+  if checks_to_rank(by_fare, dates, minimum, route_count) returns listed {
+    ranking_keeps_required_checks(listed, focus, fare)
+    ranking = Ranking(listed).within(focus)
     if budget >= ranking.required() {
       required_checks_are_bought(ranking, budget, fare)
       if Plan(ranking, budget) returns plan { enough_checks_keep_the_promise(plan, minimum, fare) }
