@@ -3,11 +3,11 @@ import icons { Icon }
 import uploads
 import widgets/tooltips
 import ./dashboard
+import ./invented_searches { InventedSearches, Inventor }
 import ./opener
 import ./planner
 import ./rules/focus { Focus }
 import ./rules/words { focus_title, tenths }
-import ./search_log { Inventor, SearchLog }
 import ./views/curve_panels { AgePanel, ReactionPanel }
 import ./views/log_panel { LogColumns, LogPanel }
 import ./views/method { Method }
@@ -16,7 +16,7 @@ import ./views/receipts { Receipts }
 import ./views/stale_map { StaleMap }
 import ./views/summary { Summary }
 
-with SearchLog = Inventor {}
+with InventedSearches = Inventor {}
 
 view Page() {
   <div

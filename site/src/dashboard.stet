@@ -1,13 +1,13 @@
 // The page's state: which searches were invented or opened, and which of them are in focus.
+import ./invented_searches { InventedSearches }
 import ./rules/brush { Drag }
 import ./rules/destinations { invented_routes }
 import ./rules/focus { Days, Focus }
-import ./rules/invent { days_logged }
+import ./rules/invent { invented_dates }
 import ./rules/log { Log, RowCounts }
 import ./rules/network { DaysOut, Route }
 import ./rules/survey { Survey }
 import ./rules/tally { tally }
-import ./search_log { SearchLog }
 
 pub data LogFile { name: Text, log: Log, counts: RowCounts }
 
@@ -22,8 +22,8 @@ var brushing: (Int, Drag)? = none
 
 pub live is_brushing = @brushing is not none
 pub live routes = @file?.log.routes else invented_routes
-pub live dates = @file?.log.dates else days_logged
-pub live searches = @file?.log.searches else SearchLog.searches(@seed)
+pub live dates = @file?.log.dates else invented_dates
+pub live searches = @file?.log.searches else InventedSearches.searches(@seed)
 pub live survey = Survey(@searches)
 pub live focused = @focus.select(@searches)
 pub live fares = @focus.fares(@routes.size)

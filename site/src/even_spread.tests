@@ -1,5 +1,6 @@
 // The even spread that the plan is compared with, in its figure and in the chart of returns.
 import test_tabs { BrowserTab, css, open_tab }
+import ./invented_searches { GivenSearches, InventedSearches }
 import ./page_helpers { focus_on_days, minimum_field, open_log, plan_figures, returns_area }
 import ./plain_plan { Fare }
 import ./rules/destinations { Destination }
@@ -9,7 +10,6 @@ import ./rules/network { DaysOut }
 import ./rules/sample_logs { checkout_rows, log_of, rows_for }
 import ./rules/samples { left, moved }
 import ./rules/search { Search }
-import ./search_log { GivenSearches, SearchLog }
 
 with test_tabs
 
@@ -110,7 +110,7 @@ test "the even spread is over the known fares, whatever searches with no checkou
   days: (DaysOut, DaysOut),
   budget: u8,
   minimum: Minimum,
-) with SearchLog = GivenSearches { all: [] } {
+) with InventedSearches = GivenSearches { all: [] } {
   tab = open_tab("/")
   tab.type("Price checks a day", "{budget}")
   tab.type(minimum_field, minimum.label)

@@ -1,11 +1,11 @@
 // What the whole page says of unknown fares. The invented searches give every fare checkouts, so
 // these are written by hand.
 import test_tabs { BrowserTab, css, open_tab }
+import ./invented_searches { GivenSearches, InventedSearches }
 import ./page_helpers { focus_on_days, plan_figures, shade_and_tip, text_of }
 import ./rules/destinations { Destination }
 import ./rules/samples { denver, left, london, miami, moved }
 import ./rules/search { Checkout, Search }
-import ./search_log { GivenSearches, SearchLog }
 
 // Everyone searched 10 days out. Nobody checked out for London, and Miami's fare held for a shopper
 // who paid for extras. Denver's rose once, dropped once by more, held twice, and lost 96 shoppers.
@@ -21,7 +21,7 @@ fn sparse() -> GivenSearches {
 with test_tabs
 
 test "a cell with no checkouts is unknown, and not one where the fare held"
-    with SearchLog = sparse() {
+    with InventedSearches = sparse() {
   tab = open_tab("/")
   expect shade_and_tip(tab, ".stale-map", london, 10)
     == (none, "London, 9–11 days out: no checkouts, so unknown")
@@ -36,7 +36,7 @@ test "a cell with no checkouts is unknown, and not one where the fare held"
     == List<Text>.filled(4, "unknown") + ["0.0%", "25.0%"] + List<Text>.filled(4, "unknown")
 }
 
-test "a focus with no checkouts has no shares and no points" with SearchLog = sparse() {
+test "a focus with no checkouts has no shares and no points" with InventedSearches = sparse() {
   tab = open_tab("/")
   expect tab.texts(css(".summary .figure")) == ["20.0%", "20.0%", "60.0%", "99"]
   expect (tab.count(css(".age-panel circle")), tab.count(css(".reaction-panel circle"))) == (2, 3)
@@ -53,7 +53,8 @@ test "a focus with no checkouts has no shares and no points" with SearchLog = sp
   expect tab.texts(css(".stamp")) == ["Unknown"]
 }
 
-test "only the fare that rose gets checks, though it dropped by more" with SearchLog = sparse() {
+test "only the fare that rose gets checks, though it dropped by more"
+    with InventedSearches = sparse() {
   tab = open_tab("/")
   tab.type("Price checks a day", "1,000,000,000")
   expect tab.texts(css(".route-checks")) == ["0", "0", "0", "0", "0", "69", "0", "0", "0", "0"]
@@ -63,7 +64,7 @@ test "only the fare that rose gets checks, though it dropped by more" with Searc
 }
 
 test "with no searches at all, every part of the page is still drawn"
-    with SearchLog = GivenSearches { all: [] } {
+    with InventedSearches = GivenSearches { all: [] } {
   tab = open_tab("/")
   expect tab.texts(css(".summary .figure")) == ["unknown", "unknown", "unknown", "0"]
   expect tab.count(css(".fare-grid i")) == 2 * 600
@@ -76,7 +77,7 @@ test "with no searches at all, every part of the page is still drawn"
 }
 
 test "with no checkouts to go on, the plan doesn't say that there's nothing to avoid"
-    with SearchLog = sparse() {
+    with InventedSearches = sparse() {
   tab = open_tab("/")
   tab.click("London")
   expect plan_figures(tab) == ["unknown", "unknown", "0"]
@@ -97,7 +98,8 @@ test "with no checkouts to go on, the plan doesn't say that there's nothing to a
   expect plan_figures(tab) == ["unknown", "unknown", "0"]
 }
 
-test "the bar and the replay give no estimate where the plan has none" with SearchLog = sparse() {
+test "the bar and the replay give no estimate where the plan has none"
+    with InventedSearches = sparse() {
   tab = open_tab("/")
   tab.click("London")
   expect tab.texts(css(".focus-bar a")) == ["What checks would avoid is unknown"]
@@ -105,7 +107,8 @@ test "the bar and the replay give no estimate where the plan has none" with Sear
   expect tab.is_disabled("Replay with this plan")
 }
 
-test "one fare that held doesn't vouch for the unknown ones beside it" with SearchLog = sparse() {
+test "one fare that held doesn't vouch for the unknown ones beside it"
+    with InventedSearches = sparse() {
   tab = open_tab("/")
   tab.click("London")
   tab.click("Miami")
@@ -115,7 +118,7 @@ test "one fare that held doesn't vouch for the unknown ones beside it" with Sear
     == "No rises were seen here. That leaves out 117 fares with no checkouts nearby."
 }
 
-test "the map's key explains the unknown cells" with SearchLog = sparse() {
+test "the map's key explains the unknown cells" with InventedSearches = sparse() {
   tab = open_tab("/")
   expect tab.texts(css(".stale-map .shade-key span")).last() == "unknown"
   expect tab.count(css(".shade-key .shade:not([data-shade])")) == 1
@@ -130,7 +133,7 @@ fn has_estimate(text: Str) -> Bool {
 
 // This reads the whole page, so it also covers any place that gives the estimate in future.
 test "the page estimates only what it has checkouts for, and says what that leaves out"
-    with SearchLog = sparse() {
+    with InventedSearches = sparse() {
   set_time_limit(120s)
   routes: List<Destination> =
     each([:london], [:miami], [:denver], [:london, :miami], [:seattle, :miami, :denver])

@@ -54,17 +54,17 @@ pub fn by_move(searches: [Search]) -> List<Tally> {
 }
 
 // A share that was observed, and the range that the true share is likely to be in.
-pub data Estimate { share: F64, low: F64, high: F64 }
+pub data ObservedShare { share: F64, low: F64, high: F64 }
 
 // This is Wilson's 95% interval, which stays honest for a handful of checkouts.
-pub fn estimate(counted: Tally, count: Int) -> Estimate? {
+pub fn observe(counted: Tally, count: Int) -> ObservedShare? {
   claim identical(result?.share, counted.share(count))
 
   share = try counted.share(count)
   (hits, trials, z) = (F64(count), F64(counted.checkouts()), 1.96)
   middle = (hits + z * z / 2.0) / (trials + z * z)
   reach = z * (hits * (trials - hits) / trials + z * z / 4.0).sqrt() / (trials + z * z)
-  Estimate { share, low: max(middle - reach, 0.0), high: min(middle + reach, 1.0) }
+  ObservedShare { share, low: max(middle - reach, 0.0), high: min(middle + reach, 1.0) }
 }
 
 // The tallies of the checkouts where the fare held, and of those where it rose.

@@ -29,9 +29,9 @@ test "drops are in neither side of the reaction" {
 }
 
 test "the likely range matches Wilson's published values" {
-  half = estimate(Tally { rises: 5, drops: 2, held: 3, unknown: 90 }, 5)
+  half = observe(Tally { rises: 5, drops: 2, held: 3, unknown: 90 }, 5)
     else panic("there were checkouts")
   expect half.low.is_near(0.2366, 0.0001) and half.high.is_near(0.7634, 0.0001)
-  nothing = estimate(Tally { held: 20 }, 0) else panic("there were checkouts")
+  nothing = observe(Tally { held: 20 }, 0) else panic("there were checkouts")
   expect nothing.low.is_near(0.0, 0.0001) and nothing.high.is_near(0.1611, 0.0001)
 }

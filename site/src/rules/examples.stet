@@ -25,7 +25,18 @@ fn is_mixed(search: Search) -> Bool {
   Example.extras.fits(search) and Example.currency.fits(search)
 }
 
-// Each turn starts looking in another place.
+// Searches that are close together tend to be for one flight, so each receipt starts looking at
+// another of this many places, which are evenly spaced through them.
+const places = 101
+
+// The number of places is prime, so the turns visit them all before any comes round again. A turn
+// moves on by over a third of the way, and the five receipts are about a fifth of the way apart.
+// Nothing else depends on these numbers, but others would put other receipts on the page.
+fn Example.starting_place(self, turn: Size) -> Int {
+  (first_place, step_a_turn, step_a_receipt) = (5, 37, 19)
+  (first_place + step_a_turn * turn + step_a_receipt * Int(self)) % places
+}
+
 pub fn Example.find(self, searches: [Search], turn: Size) -> Search? {
   claim if result is some(found) { searches.has(found) and @fits(found) }
   claim if result is none { not searches.any(search => @fits(search)) }
@@ -43,7 +54,7 @@ pub fn Example.find(self, searches: [Search], turn: Size) -> Search? {
     every search in searches { is_mixed(search) or not @fits(search) }
   }
 
-  start = searches.size * ((37 * turn + 19 * Int(self) + 5) % 101) / 101
+  start = searches.size * @starting_place(turn) / places
   nearest = try first_from(searches, start, search => @fits(search))
   if not is_mixed(nearest) { return nearest }
   first_from(searches, start, search => @fits(search) and not is_mixed(search)) else nearest

@@ -26,3 +26,8 @@ test "mixed searches take turns, even one whose currency takes off more than its
   shown = List.filled_by(5, turn => example.find(mixed, turn))
   expect mixed.all(search => shown.has(search))
 }
+
+test "the receipts start in different places, and each tries them all before it repeats one" {
+  expect Example.all.map(example => example.starting_place(0)) == [5, 24, 43, 62, 81]
+  expect Set.of(List.filled_by(101, turn => Example.extras.starting_place(turn))).size == 101
+}

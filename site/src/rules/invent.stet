@@ -5,7 +5,9 @@ import ./market { Character, Market, character }
 import ./network { FareId, day_of, days_on_sale, minutes_a_day, route_of }
 import ./search { Checkout, Search }
 
-pub const days_logged = 28
+// How many dates the invented searches were made on.
+pub const invented_dates = 28
+
 const invented_fares = Destination.all.size * days_on_sale
 const searches_a_day = 4000
 const checkout_share = 0.42
@@ -34,7 +36,7 @@ fn destination_of(fare: FareId) -> Destination { Destination.all[route_of(fare)]
 fn volumes(market: Market) -> List<Int> {
   demands =
     List.filled_by(invented_fares, fare => market.demand(destination_of(fare), day_of(fare)))
-  scale = F64(days_logged * searches_a_day) / demands.sum()
+  scale = F64(invented_dates * searches_a_day) / demands.sum()
   demands.map(demand => whole(demand * scale))
 }
 

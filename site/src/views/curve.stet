@@ -1,10 +1,10 @@
 // A line through observed shares, over a band that shows how sure they are.
-import ../rules/curves { Estimate }
+import ../rules/curves { ObservedShare }
 import ./chart { Scale, Spot, short_plot }
 
-// `estimate` is none where there were no checkouts. The line has a gap there, and doesn't fall
+// `observed` is none where there were no checkouts. The line has a gap there, and doesn't fall
 // to 0.
-pub data Point { estimate: Estimate?, tone: Literal }
+pub data Point { observed: ObservedShare?, tone: Literal }
 
 data Placed { x: F64, y: F64, low: F64, high: F64 }
 
@@ -29,7 +29,7 @@ pub view Ghost(points: [Point], scale: Scale) {
 // Each point is in the middle of an equal slice of the chart. The scale is in percent.
 fn place(points: [Point], scale: Scale) -> List<Placed?> {
   List.filled_by(points.size, i => {
-    known = try points[i].estimate
+    known = try points[i].observed
     Placed {
       x: (F64(i) + 0.5) / F64(points.size),
       y: scale.place(100.0 * known.share),

@@ -1,6 +1,6 @@
 // How quickly quotes go wrong, and how shoppers react, for the searches that are in focus.
 import ../dashboard
-import ../rules/curves { Move, age_bands, by_age, by_move, estimate, hours_a_band, reaction }
+import ../rules/curves { Move, age_bands, by_age, by_move, hours_a_band, observe, reaction }
 import ../rules/tally { Tally }
 import ../rules/words { percent }
 import ./chart { Chart, Scale, Tick, scale_for, short_plot }
@@ -12,7 +12,7 @@ pub view AgePanel() {
   live drops = age_points(@bands, "dropped", band => band.drops)
   live usual = age_points(by_age(dashboard.searches), "rose", band => band.rises)
   live scale = scale_for(
-    (@rises + @drops + @usual).map(it => 100.0 * (it.estimate?.high else 0.0)).max() else 0.0
+    (@rises + @drops + @usual).map(it => 100.0 * (it.observed?.high else 0.0)).max() else 0.0
   )
 
   <section class="panel age-panel">
@@ -83,12 +83,12 @@ view CurveKey() {
 }
 
 fn age_points(bands: [Tally], tone: Literal, count_of: fn(Tally) -> Int) -> List<Point> {
-  bands.map(band => Point { estimate: estimate(band, count_of(band)), tone })
+  bands.map(band => Point { observed: observe(band, count_of(band)), tone })
 }
 
 fn move_points(moves: [Tally]) -> List<Point> {
   moves.map(group => Point {
-    estimate: estimate(group, group.booked),
+    observed: observe(group, group.booked),
     tone: if group.rises > 0 { "rose" } else if group.drops > 0 { "dropped" } else { "held" },
   })
 }

@@ -2,7 +2,7 @@
 import icons { Icon }
 import ../dashboard
 import ../planner
-import ../rules/invent { days_logged }
+import ../rules/invent { invented_dates }
 import ../rules/replay { Trial }
 import ../rules/tally { Tally }
 import ../rules/words { tenths }
@@ -55,7 +55,7 @@ pub view ReplayPanel() {
       if not planner.is_known {
         "Nobody reached checkout here, so there's no estimate."
       } else if @replayed is some(after) {
-        "The replay avoided {tenths(F64(dashboard.total.rises - after.rises) / F64(days_logged))} surprises a day. "
+        "The replay avoided {tenths(F64(dashboard.total.rises - after.rises) / F64(invented_dates))} surprises a day. "
         "The estimate was {tenths(planner.avoided)}."
       } else {
         "The estimate is {tenths(planner.avoided)} fewer surprises a day. Replay to see how close that is."
