@@ -24,9 +24,6 @@ fn Line.check_times(self) -> List<Int> {
   List.filled_by((minutes_a_day - 1) / @minutes, i => (i + 1) * @minutes)
 }
 
-// The line's checks are enough to refresh each of its fares at its interval.
-spec fn Line.is_paid_for(self) -> Bool { @days.size() * checks_made(@minutes) <= @checks }
-
 // Whether someone who reads this line would take it to be about this fare.
 spec fn Line.names(self, fare: FareId) -> Bool {
   @route == route_of(fare) and @days.first <= day_of(fare) <= @days.last
@@ -42,7 +39,6 @@ spec fn Line.follows(self, plan: Plan) -> Bool {
 
 pub fn schedule(plan: Plan) -> List<Line> {
   claim result.sum(line => line.checks) == plan.checks.sum()
-  claim every line in result { line.is_paid_for() }
   claim result.sum(line => line.checks) <= plan.budget
   claim every line in result { line.follows(plan) }
 

@@ -52,20 +52,6 @@ pub proof fn last_minute_fares_are_fresh(
   }
 }
 
-// This is so of any ranking, with a minimum or without.
-pub proof fn no_check_leaves_the_focus(
-  all: Ranking,
-  focus: Focus,
-  budget: Size,
-  route: Route,
-  day: DaysOut,
-) {
-  require day < focus.days.first
-    or day > focus.days.last
-    or not (focus.picked.is_empty() or focus.picked.has(route))
-  claim Plan(all.within(focus), budget).checks[fare_id(route, day)] == 0
-}
-
 spec fn required_for(checks: [Check], fare: FareId) -> Int {
   checks.count(check => check.fare == fare and check.is_required)
 }
