@@ -194,7 +194,7 @@ test "the field and its longest note fit any screen" {
   }
 }
 
-test "a minimum that's one check short costs nothing where no fare in focus has risen" {
+test "a minimum that can't be met still costs nothing where no fare in focus has risen" {
   tab = open_tab("/")
   open_log(tab, log_of(small_rows))
   focus_on_days(tab, 2, 59)
