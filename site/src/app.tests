@@ -1,9 +1,25 @@
 import test_tabs { BrowserTab, css, open_tab }
-import ./page_helpers { focus_on_days, plan_figures }
+import ./page_helpers { focus_on_days, open_log, plan_figures, schedule_lines, text_of }
 import ./plain
 import ./rules/invent { invent }
+import ./rules/sample_logs { log_of, small_rows }
 
 with test_tabs
+
+test "the example in README.md runs as it's shown" {
+  tab = open_tab("/")
+  open_log(tab, log_of(small_rows), name: "small.csv")
+  expect text_of(tab, ".counts")
+    == "6 rows used, 0 out of range and 0 unreadable. Figures “a day” are over 2 dates."
+  expect tab.texts(css(".summary .figure")) == ["25.0%", "25.0%", "50.0%", "2"]
+
+  tab.type("Price checks a day", "3")
+  expect plan_figures(tab) == ["0.2", "0.2", "3"]
+  expect tab.texts(css(".budget-row .detail"))[0]
+    == "of about 0.4 a day, or 55.4%. That leaves out 117 fares with no checkouts nearby."
+  expect schedule_lines(tab) == ["JFK-LAX,0,0,480,2,0.155,480 960", "JFK-LAX,1,1,720,1,0.075,720"]
+  expect tab.downloads()[0].name == "refresh-schedule.csv"
+}
 
 test "inventing new searches changes the figures" {
   tab = open_tab("/")
